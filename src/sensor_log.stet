@@ -1,0 +1,55 @@
+// Reads the counter's log, which has a line for each change that a sensor reports:
+//
+//     2027-01-08T12:04:31.250Z outer break
+import time
+
+// The outer beam is on the corridor's side of the door, and the inner one is on the room's.
+pub type Beam = outer | inner
+
+pub type Signal = broken(Beam) | cleared(Beam) | still | moving
+pub data Event { at: Moment, signal: Signal }
+
+pub table Problem | message: Str {
+  not_text        | "the line isn't UTF-8 text"
+  wrong_shape     | "expected a time, a sensor and a state"
+  bad_time        | "expected a time with its offset, like 2027-01-08T12:04:31.250Z or 2027-01-08T13:04:31.250+01:00"
+  bad_signal      | "expected outer or inner with break or clear, or motion with still or moving"
+  out_of_order    | "the time is earlier than the one before it"
+}
+
+pub type SensorLog { pub readonly events: List<Event> }
+  claim every i in 0..@events.size {
+    every j in 0..i { @events[j].at <= @events[i].at }
+  }
+
+pub fn SensorLog.new() -> SensorLog { SensorLog { events: [] } }
+
+// A clock that jumped back would spoil every duration, so such a log is refused and not sorted.
+pub fn SensorLog.add(edit self, event: Event) {
+  claim fails == (old @events).any(earlier => earlier.at > event.at)
+  claim @events == if succeeds { old @events + [event] } else { old @events }
+
+  if @events.last() is some(last) and event.at < last.at { fail Problem.out_of_order }
+  @events.push(event)
+}
+
+// Blank lines are skipped, and so is everything after a #.
+pub fn SensorLog.add_line(edit self, line: [u8]) {
+  text = line.cut('#').0.utf8() else fail Problem.not_text
+  if text.is_blank() { return }
+
+  [stamp, sensor, state] = text.words().list() else fail Problem.wrong_shape
+  at = time.parse(stamp) else fail Problem.bad_time
+  signal = signal_named(sensor, state) else fail Problem.bad_signal
+  @add(Event { at, signal })
+}
+
+table signal_named(sensor: Str, state: Str) -> Signal? {
+  "outer"  | "break"  => :broken(:outer)
+  "outer"  | "clear"  => :cleared(:outer)
+  "inner"  | "break"  => :broken(:inner)
+  "inner"  | "clear"  => :cleared(:inner)
+  "motion" | "still"  => :still
+  "motion" | "moving" => :moving
+  _        | _        => none
+}
