@@ -1,0 +1,138 @@
+// Reads the beams' breaks and clears as entries, exits and turnbacks.
+import ./sensor_log { Beam, Event, SensorLog }
+
+// `sign` is what one person going that way does to the head count.
+pub table Direction | sign: Int | plural: Str {
+  entry             | 1         | "entries"
+  exit              | -1        | "exits"
+}
+
+// Why a crossing may not have been exactly one person.
+pub table Doubt | description: Str {
+  clean         | "looked clean"
+  slow          | "slow enough to be several people"
+  fleeting      | "too quick for a person"
+  wavering      | "went back and forth in the beams"
+  garbled       | "beam signals missing or simultaneous"
+}
+
+// `at` is when the doorway was clear again.
+pub data Crossing { at: Moment, direction: Direction, doubt: Doubt }
+
+pub spec fn in_time_order(crossings: [Crossing]) -> Bool {
+  every i in 0..crossings.size {
+    every j in 0..i { crossings[j].at <= crossings[i].at }
+  }
+}
+
+// One person at a walk blocks the beams for about half a second.
+const quickest_walk = 200ms
+const slowest_walk = 1500ms
+
+// A clean crossing breaks each beam once and clears it once.
+const clean_changes = 4
+
+// A passage lasts from the first break until both beams are clear.
+data Passage {
+  from: Beam,
+  began: Moment,
+  last_change: Moment,
+  changes: Int = 1,
+  is_garbled: Bool = false,
+}
+
+fn Passage.doubt(self) -> Doubt {
+  took = @last_change - @began
+  if took < quickest_walk { return :fleeting }
+  if @is_garbled { return :garbled }
+  if @changes > clean_changes { return :wavering }
+  if took > slowest_walk { :slow } else { :clean }
+}
+
+// A passage that ends on the side where it began is a turnback, and has no direction.
+table direction_of(first_broken: Beam, last_cleared: Beam) -> Direction? {
+  :outer | :inner => :entry
+  :inner | :outer => :exit
+  _      | _      => none
+}
+
+pub type Doorway {
+  pub readonly crossings: List<Crossing> = [],
+  pub readonly turnbacks: Int = 0,
+  pub readonly repeated_signals: Int = 0,  // Each one means that the log lost a line.
+  is_outer_broken: Bool = false,
+  is_inner_broken: Bool = false,
+  passage: Passage? = none,
+}
+
+pub fn Doorway.of(log: SensorLog) -> Doorway {
+  claim in_time_order(result.crossings)
+
+  var doorway = Doorway {}
+  for event in log.events { doorway.observe(event) }
+  doorway
+}
+
+// Returns none unless the log ends with something in the beams.
+pub fn Doorway.blocked_since(self) -> Moment? { @passage?.began }
+
+fn Doorway.observe(edit self, event: Event) {
+  // Nothing is counted until both beams are clear, and then only if the last to clear wasn't the
+  // first to break. So a turnback is never a crossing, however far it went.
+  claim if old @passage is some(passage)
+      and event.signal is :cleared(beam)
+      and beam != passage.from
+      and not @is_outer_broken
+      and not @is_inner_broken {
+    @crossings.last() is some(crossing)
+      and @crossings == old @crossings + [crossing]
+      and crossing.at == event.at
+      and (crossing.direction is :entry) == (passage.from is :outer)
+  } else {
+    @crossings == old @crossings
+  }
+
+  claim if @passage is some(passage) {
+    if old @passage is some(before) {
+      passage.from == before.from
+    } else {
+      event.signal == :broken(passage.from)
+    }
+  }
+
+  match event.signal {
+    :broken(beam) => @set_beam(beam, true, event.at)
+    :cleared(beam) => @set_beam(beam, false, event.at)
+    :still | :moving => {}
+  }
+}
+
+fn Doorway.set_beam(edit self, beam: Beam, is_broken: Bool, at: Moment) {
+  was_broken = match beam {
+    :outer => replace(edit @is_outer_broken, is_broken)
+    :inner => replace(edit @is_inner_broken, is_broken)
+  }
+
+  is_repeat = was_broken == is_broken
+  if is_repeat { @repeated_signals += 1 }
+
+  edit passage = @passage else {
+    if is_broken {
+      @passage = Passage { from: beam, began: at, last_change: at }
+    }
+
+    return
+  }
+
+  if is_repeat or at == passage.last_change { passage.is_garbled = true }
+  passage.changes += 1
+  passage.last_change = at
+  if @is_outer_broken or @is_inner_broken { return }
+
+  match direction_of(passage.from, beam) {
+    some(direction) => @crossings.push(Crossing { at, direction, doubt: passage.doubt() })
+    none => @turnbacks += 1
+  }
+
+  @passage = none
+}
