@@ -1,0 +1,103 @@
+// The corrected head count over a whole log, and the list of what was corrected.
+import ./doorway { Crossing, in_time_order }
+import ./drift
+import ./stillness { Span, are_apart_and_in_order }
+
+// The head count from one crossing to the next.
+pub data Level { span: Span, people: Int }
+
+// A crossing that was counted as `people` and not as one person. Zero means that it was removed.
+pub data Correction { crossing: Crossing, people: Int }
+
+// Returns the level before each crossing, and then after the last. `period` is what the log covers.
+pub fn levels(period: Span, crossings: [Crossing], empty: [Span]) -> List<Level> {
+  proved require in_time_order(crossings) and are_apart_and_in_order(empty)
+  claim result.size == crossings.size + 1
+  claim every level in result { level.people >= 0 }
+  claim every level in result {
+    every span in empty {
+      if level.span.start <= span.end and span.start <= level.span.end { level.people == 0 }
+    }
+  }
+
+  counts = corrected_counts(crossings, empty)
+  List.filled_by(counts.size, index => {
+    start = if index == 0 { period.start } else { crossings[index - 1].at }
+    end = if index == crossings.size { period.end } else { crossings[index].at }
+    Level { span: Span { start, end }, people: counts[index] }
+  })
+}
+
+// Whether the count after the first `k` crossings stands at some moment of the span.
+spec fn stands_during(crossings: [Crossing], k: Int, span: Span) -> Bool {
+  0 <= k <= crossings.size
+    and (k == 0 or crossings[k - 1].at <= span.end)
+    and (k == crossings.size or span.start <= crossings[k].at)
+}
+
+fn corrected_counts(crossings: [Crossing], empty: [Span]) -> List<Int> {
+  proved require in_time_order(crossings) and are_apart_and_in_order(empty)
+  claim result.size == crossings.size + 1
+  claim every count in result { count >= 0 }
+  claim every k, count in result {
+    every span in empty {
+      if stands_during(crossings, k, span) { count == 0 }
+    }
+  }
+
+  var counts = List<Int>()
+  for index, span in empty {
+    invariant counts.size <= crossings.size
+    invariant every count in counts { count >= 0 }
+    invariant every k in 0..crossings.size {
+      (k < counts.size) == (index > 0 and crossings[k].at <= empty[index - 1].end)
+    }
+
+    invariant every k, count in counts {
+      every i in 0..empty.size {
+        if stands_during(crossings, k, empty[i]) { count == 0 }
+      }
+    }
+
+    first_during = crossings.partition_point(crossing => crossing.at < span.start)
+    first_after = crossings.partition_point(crossing => crossing.at <= span.end)
+    stretch = crossings[counts.size..first_during]
+    counts.extend(
+      drift.head_counts(stretch, starts_empty: index > 0, ends_empty: true)[..stretch.size]
+    )
+
+    // Whatever the beams saw while the room was empty wasn't a person.
+    counts.grow_to(first_after, 0)
+  }
+
+  rest = crossings[counts.size..]
+  counts + drift.head_counts(rest, starts_empty: not empty.is_empty(), ends_empty: false)
+}
+
+// The list is read back from the levels, so that no way of changing them can go unlisted.
+pub fn corrections(crossings: [Crossing], corrected: [Level]) -> List<Correction> {
+  require corrected.size == crossings.size + 1
+
+  // Every crossing either moves the head count by one person, or is listed with how far it does.
+  claim every k, crossing in crossings {
+    change = corrected[k + 1].people - corrected[k].people
+    change == crossing.direction.sign or any listed in result {
+      listed.crossing == crossing and change == listed.people * crossing.direction.sign
+    }
+  }
+
+  claim every listed in result { listed.people != 1 and crossings.has(listed.crossing) }
+
+  // The beams' own count and the list together account for the whole change in the head count.
+  claim corrected[crossings.size].people - corrected[0].people
+    == crossings.sum(crossing => crossing.direction.sign)
+      + result.sum(listed => (listed.people - 1) * listed.crossing.direction.sign)
+
+  var found = List<Correction>()
+  for index, crossing in crossings {
+    people = (corrected[index + 1].people - corrected[index].people) * crossing.direction.sign
+    if people != 1 { found.push(Correction { crossing, people }) }
+  }
+
+  found
+}
