@@ -55,3 +55,8 @@ fn has_crossing(crossings: [Crossing], after: Moment, until: Moment) -> Bool {
   next = crossings.partition_point(crossing => crossing.at <= after)
   crossings.get(next) is some(crossing) and crossing.at <= until
 }
+
+// The spans have to be in order, as `known_empty` returns them.
+pub fn is_during(spans: [Span], at: Moment) -> Bool {
+  spans.get(spans.partition_point(span => span.end < at)) is some(next) and next.start <= at
+}

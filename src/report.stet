@@ -1,0 +1,131 @@
+// Writes a survey up for people to read.
+import unicode
+import zone { Zone }
+import ./gatherings { Gathering }
+import ./head_count { Correction }
+import ./stillness { Span }
+import ./survey { Survey }
+
+pub fn write(found: Survey, local: Zone) -> Text {
+  [
+    summary(found, local),
+    "Gatherings\n{gatherings_table(found, local)}",
+    "Corrections\n{corrections_table(found, local)}",
+    "Sensors\n{sensor_tally(found, local)}",
+  ].join("\n")
+}
+
+fn summary(found: Survey, local: Zone) -> Text {
+  trusted = found.gatherings.filter(gathering => gathering.caveat(found.empty) is none)
+  uncertain = found.gatherings.filter(gathering => gathering.caveat(found.empty) is not none)
+
+  var text =
+    "From {date_and_time(found.period.start, local)} to {date_and_time(found.period.end, local)}\n"
+  text.add("Capacity: {found.room.capacity.with_noun("person", "people")}\n")
+  if found.gatherings.is_empty() { text.add("There were no gatherings.\n") }
+  if totals(trusted) is some(line) { text.add("Above capacity: {line}\n") }
+  if totals(uncertain) is some(line) { text.add("Uncertain, so counted apart: {line}\n") }
+  text
+}
+
+// Returns none if there are no gatherings.
+fn totals(group: [Gathering]) -> Text? {
+  peak = try group.map(gathering => gathering.peak).max()
+  overflows = group.count(gathering => gathering.overflow is not none)
+  above = length(group.sum(gathering => gathering.micros_above) * 1us)
+  "{overflows.with_commas()} of {group.size.with_noun("gathering")}, for {above} in all. Highest likely peak: {peak}."
+}
+
+fn gatherings_table(found: Survey, local: Zone) -> Text {
+  if found.gatherings.is_empty() { return "None.\n" }
+
+  var rows: List<List<Text>> = [["Began", "Lasted", "Likely peak", "Above capacity", "Notes"]]
+  for gathering in found.gatherings {
+    var notes = List<Text>()
+    if gathering.overflow is some(span) { notes.push("overflow {between(span, local)}") }
+    if gathering.caveat(found.empty) is some(caveat) {
+      notes.push("uncertain: {caveat.description}")
+    }
+
+    rows.push([
+      date_and_time(gathering.span.start, local),
+      length(gathering.span.length()),
+      "{gathering.peak}",
+      if gathering.overflow is none { "-" } else { length(gathering.micros_above * 1us) },
+      notes.join("; "),
+    ])
+  }
+
+  unicode.format_table(rows, [:left, :right, :right, :right])
+}
+
+fn corrections_table(found: Survey, local: Zone) -> Text {
+  if found.corrections.is_empty() { return "None.\n" }
+
+  var rows: List<List<Text>> = [["When", "Change", "The crossing seen then"]]
+  for correction in found.corrections {
+    seen = correction.crossing
+    reason = if stillness.is_during(found.empty, seen.at) {
+      "came while the room was known to be empty"
+    } else {
+      seen.doubt.description
+    }
+
+    rows.push([local.format("%a %F %T%.3f %Z", seen.at), change(correction), reason])
+  }
+
+  unicode.format_table(rows, [])
+}
+
+fn change(correction: Correction) -> Text {
+  direction = correction.crossing.direction
+  extra = correction.people - 1
+  verb = if extra < 0 { "removed" } else { "added" }
+  "{verb} {extra.abs().with_noun(direction.name, direction.plural)}"
+}
+
+fn sensor_tally(found: Survey, local: Zone) -> Text {
+  door = found.doorway
+  entries = door.crossings.count(seen => seen.direction is :entry).with_noun("entry", "entries")
+  exits = door.crossings.count(seen => seen.direction is :exit).with_noun("exit")
+  var text = "The beams saw {entries}, {exits} and {door.turnbacks.with_noun("turnback")}.\n"
+  if door.repeated_signals > 0 {
+    text.add(
+      "Lines are missing: a beam repeated its state {door.repeated_signals.with_noun("time")}.\n"
+    )
+  }
+
+  if door.blocked_since() is some(since) {
+    text.add("Nothing is counted after {date_and_time(since, local)}: a beam never cleared.\n")
+  }
+
+  if found.empty.is_empty() {
+    text.add("The room was never known to be empty, so drift couldn't be corrected.\n")
+  } else {
+    text.add("The room was known to be empty {found.empty.size.with_noun("time")}.\n")
+  }
+
+  text
+}
+
+fn date_and_time(at: Moment, local: Zone) -> Text { local.format("%a %F %T %Z", at) }
+
+fn between(span: Span, local: Zone) -> Text {
+  "between {local.format("%T", span.start)} and {local.format("%T", span.end)}"
+}
+
+// Rounds down, so that an overflow is never overstated.
+fn length(duration: Duration) -> Text {
+  if 0s < duration < 1s { return "under 1s" }
+
+  total = duration.seconds()
+  (hours, minutes, seconds) = (total / 3600, total / 60 % 60, total % 60)
+  if hours > 0 {
+    return "{hours}h {minutes.zero_pad(2)}m {seconds.zero_pad(2)}s"
+  }
+
+  if minutes > 0 { "{minutes}m {seconds.zero_pad(2)}s" } else { "{seconds}s" }
+}
+
+expect [0s, 999ms, 59.9s, 1m, 25h + 61s].map(length)
+  == ["0s", "under 1s", "59s", "1m 00s", "25h 01m 01s"]
