@@ -1,0 +1,101 @@
+#!/usr/bin/env python3
+"""Simulates a year of a prayer room with a faulty counter, and compares the report with the truth."""
+import datetime
+import os
+import random
+import re
+import subprocess
+
+CAPACITY = 12
+DAYS = 365
+PRAYER_HOURS = [6, 9, 13, 16, 19]
+START = datetime.datetime(2027, 1, 4)
+SIGNALS = {"O": "outer break", "o": "outer clear", "I": "inner break", "i": "inner clear"}
+ENTRY, EXIT, TURNBACK = "OIoi", "IOio", "OIio"
+
+rng = random.Random(1)
+
+
+def beams(sequence, at, seconds):
+    gap = seconds / (len(sequence) - 1)
+    return [(at + gap * index, SIGNALS[letter]) for index, letter in enumerate(sequence)]
+
+
+def file_through(sequence, people, now):
+    """Returns when the people really crossed, which of those times were missed, and the log."""
+    times, missed, events = [], [], []
+    while len(times) < people:
+        now += rng.uniform(5, 40)
+        luck = rng.random()
+        if luck < 0.08 and len(times) + 2 <= people:  # Two people close together.
+            times += [now, now]
+            missed.append(now)
+            events += beams(sequence, now, rng.uniform(1.2, 3))
+        elif luck < 0.12:  # A swinging bag.
+            events += beams(rng.choice([ENTRY, EXIT]), now, 0.1)
+        elif luck < 0.20:
+            events += beams(TURNBACK, now, 2)
+        elif luck < 0.22:  # Someone who is missed altogether.
+            times.append(now)
+            missed.append(now)
+        else:  # One person, who may dawdle. The log loses a line now and then.
+            times.append(now)
+            seconds = 2 if luck < 0.26 else rng.uniform(0.4, 1.2)
+            events += [event for event in beams(sequence, now, seconds) if rng.random() > 0.002]
+    return times, missed, events
+
+
+def simulate(days):
+    """Returns the log, each prayer's peak by its hour, and the seconds above capacity."""
+    events, peaks, above = [(0, "motion still")], {}, 0
+    for hour in (day * 24 + hour for day in range(days) for hour in PRAYER_HOURS):
+        people = rng.randint(5, 22)
+        arrivals, missed_in, coming = file_through(ENTRY, people, hour * 3600)
+        departures, missed_out, going = file_through(EXIT, people, arrivals[-1] + 600)
+        events += coming + going
+        events += [(arrivals[0] + 2, "motion moving"), (departures[-1] + 20, "motion still")]
+
+        # A missed entry and a missed exit cancel out, and leave no drift to correct.
+        for arrival, departure in zip(missed_in, missed_out):
+            arrivals.remove(arrival)
+            departures.remove(departure)
+
+        peaks[hour] = len(arrivals)
+        if len(arrivals) > CAPACITY:
+            above += departures[-CAPACITY - 1] - arrivals[CAPACITY]
+
+    events.append((days * 86400, "motion still"))
+    return "".join(f"{stamp(at)} {signal}\n" for at, signal in sorted(events)), peaks, above
+
+
+def stamp(seconds):
+    return (START + datetime.timedelta(seconds=seconds)).isoformat(timespec="milliseconds") + "Z"
+
+
+def reported_peaks(report):
+    peaks = {}
+    for began, peak in re.findall(r"^\w+ (\S+ [\d:]+) UTC +[\dhm ]+s +(\d+)", report, re.M):
+        hour = (datetime.datetime.fromisoformat(began) - START) // datetime.timedelta(hours=1)
+        peaks[hour] = max(peaks.get(hour, 0), int(peak))
+    return peaks
+
+
+def main():
+    log, true_peaks, true_above = simulate(DAYS)
+    command = [os.environ["PROGRAM"], "--capacity", str(CAPACITY)]
+    report = subprocess.check_output(command, input=log, text=True, env={**os.environ, "TZ": "UTC"})
+
+    peaks = reported_peaks(report)
+    errors = [peaks.get(hour, 0) - peak for hour, peak in true_peaks.items()]
+    close = sum(abs(error) <= 1 for error in errors) / len(errors)
+    total = re.search(r"^Above capacity: .* for (\d+)h (\d+)m", report, re.M)
+    share = (int(total[1]) * 3600 + int(total[2]) * 60) / true_above
+    print(f"{close:.1%} of peaks are within one, and {share:.1%} of the overflow is reported")
+
+    assert peaks.keys() <= true_peaks.keys(), "a gathering was made up"
+    assert close >= 0.85
+    assert 0.9 <= share <= 1.05
+
+
+if __name__ == "__main__":
+    main()
