@@ -29,6 +29,11 @@ pub spec fn in_time_order(crossings: [Crossing]) -> Bool {
 const quickest_walk = 200ms
 const slowest_walk = 1500ms
 
+// A crowd or a suitcase in the doorway can hide any number of crossings.
+const shortest_blockage = 1m
+
+pub data Blockage { began: Moment, length: Duration }
+
 // A clean crossing breaks each beam once and clears it once.
 const clean_changes = 4
 
@@ -41,12 +46,13 @@ data Passage {
   is_garbled: Bool = false,
 }
 
+fn Passage.length(self) -> Duration { @last_change - @began }
+
 fn Passage.doubt(self) -> Doubt {
-  took = @last_change - @began
-  if took < quickest_walk { return :fleeting }
+  if @length() < quickest_walk { return :fleeting }
   if @is_garbled { return :garbled }
   if @changes > clean_changes { return :wavering }
-  if took > slowest_walk { :slow } else { :clean }
+  if @length() > slowest_walk { :slow } else { :clean }
 }
 
 // A passage that ends on the side where it began is a turnback, and has no direction.
@@ -60,6 +66,7 @@ pub type Doorway {
   pub readonly crossings: List<Crossing> = [],
   pub readonly turnbacks: Int = 0,
   pub readonly repeated_signals: Int = 0,  // Each one means that the log lost a line.
+  pub readonly blockages: List<Blockage> = [],
   is_outer_broken: Bool = false,
   is_inner_broken: Bool = false,
   passage: Passage? = none,
@@ -132,6 +139,10 @@ fn Doorway.set_beam(edit self, beam: Beam, is_broken: Bool, at: Moment) {
   match direction_of(passage.from, beam) {
     some(direction) => @crossings.push(Crossing { at, direction, doubt: passage.doubt() })
     none => @turnbacks += 1
+  }
+
+  if passage.length() >= shortest_blockage {
+    @blockages.push(Blockage { began: passage.began, length: passage.length() })
   }
 
   @passage = none

@@ -46,6 +46,12 @@ test "a stray clear is tallied, and doesn't spoil the next crossing" {
   expect doorway.repeated_signals == 1 and doorway.doubts() == [:clean]
 }
 
+test "a passage of a minute is a blockage, however it ends" {
+  sequence = each("OIoi", "OIio")
+  expect after(sequence, 20s).blockages == [Blockage { began: Moment.epoch(), length: 1m }]
+  expect after(sequence, 19s).blockages.is_empty()
+}
+
 test "an unfinished passage isn't counted" {
   doorway = after("OIoiOIo")
   expect doorway.directions() == [:entry]

@@ -98,6 +98,14 @@ test "a stuck beam is pointed out" with scenarios {
   })
 }
 
+test "a blocked doorway is pointed out" with scenarios {
+  input = "2027-01-08T11:00:00Z outer break\n2027-01-08T11:07:00Z outer clear"
+  with_tool(() => {
+    printed = run_command("--capacity 2", input: input).stdout
+    expect printed.contains("The doorway was blocked for 7m 00s from Fri 2027-01-08 11:00:00 UTC.")
+  })
+}
+
 test "a bad log exits with 1, and a bad command with 2" with scenarios {
   with_tool(() => {
     expect run_command("--capacity 2")

@@ -95,6 +95,11 @@ fn sensor_tally(found: Survey, local: Zone) -> Text {
     )
   }
 
+  for blockage in door.blockages {
+    began = date_and_time(blockage.began, local)
+    text.add("The doorway was blocked for {length(blockage.length)} from {began}.\n")
+  }
+
   if door.blocked_since() is some(since) {
     text.add("Nothing is counted after {date_and_time(since, local)}: a beam never cleared.\n")
   }
