@@ -71,6 +71,7 @@ pub type Doorway {
   is_inner_broken: Bool = false,
   passage: Passage? = none,
 }
+  claim (@passage is not none) == (@is_outer_broken or @is_inner_broken)
 
 pub fn Doorway.of(log: SensorLog) -> Doorway {
   claim in_time_order(result.crossings)
@@ -106,6 +107,14 @@ fn Doorway.observe(edit self, event: Event) {
       event.signal == :broken(passage.from)
     }
   }
+
+  // Each beam is in the state that it last reported.
+  claim @is_outer_broken
+    == (event.signal is :broken(:outer)
+      or (old @is_outer_broken and event.signal is not :cleared(:outer)))
+  claim @is_inner_broken
+    == (event.signal is :broken(:inner)
+      or (old @is_inner_broken and event.signal is not :cleared(:inner)))
 
   match event.signal {
     :broken(beam) => @set_beam(beam, true, event.at)
