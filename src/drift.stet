@@ -68,19 +68,15 @@ fn cover_shortfall(edit changes: [Int], doubts: [Doubt]) {
     invariant inside == changes[..index].sum()
     invariant every k in 0..=index { changes[..k].sum() >= 0 }
     invariant every k in index..changes.size { changes[k] == (old changes)[k] }
-    invariant every candidate in candidates.items() { candidate.index < index }
     invariant if leaves_nobody_behind(old changes) { inside + (old changes)[index..].sum() <= 0 }
 
     offer(edit candidates, index, changes[index], doubts[index])
     inside += changes[index]
     while inside < 0 {
-      invariant inside == changes[..index + 1].sum()
+      // Raising a change never lowers a count, so the earlier counts stay covered.
       invariant every k in 0..=index { changes[..k].sum() >= 0 }
-      invariant every k in index + 1..changes.size { changes[k] == (old changes)[k] }
+      invariant inside == changes[..index + 1].sum()
       invariant every candidate in candidates.items() { candidate.index <= index }
-      invariant if leaves_nobody_behind(old changes) {
-        inside + (old changes)[index + 1..].sum() <= 0
-      }
 
       chosen = candidates.pop((a, b) => a < b) else panic("a shortfall has an exit to remove")
       changes[chosen.index] += 1

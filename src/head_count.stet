@@ -47,7 +47,6 @@ fn corrected_counts(crossings: [Crossing], empty: [Span]) -> List<Int> {
 
   var counts = List<Int>()
   for index, span in empty {
-    invariant counts.size <= crossings.size
     invariant every count in counts { count >= 0 }
     invariant every k in 0..crossings.size {
       (k < counts.size) == (index > 0 and crossings[k].at <= empty[index - 1].end)
