@@ -7,6 +7,9 @@
   `--still-for` says otherwise. Someone asleep for longer than that is taken for an empty room.
 - What is a gathering? Here it's an unbroken spell with at least two people inside, unless
   `--min-people` says otherwise.
+- How far in is "steps in and backs out"? Here, anywhere short of clearing both beams. Someone who
+  clears them and then leaves is an entry and an exit, and is counted for the seconds between.
+- Do the paces and the order of doubt below suit the real door? They're judgments, not measurements.
 
 ## Rules that must always hold
 
@@ -16,3 +19,24 @@
 4. Every added or removed crossing is listed.
 5. No more is corrected than has to be, and the most doubtful crossings are corrected first.
 6. The time above capacity is just the time when the head count was above it. A full room isn't over.
+
+## Other rules
+
+- A crossing is fleeting if it takes under 0.2 s. Otherwise it's garbled if a beam repeats its state
+  or two signals share a time, wavering if a beam breaks twice, slow if it takes over 1.5 s, or clean.
+- Fleeting crossings are the first to be removed, and slow ones the first to gain a person. Each
+  further person at one crossing is less likely than the last. src/drift.stet has the full order.
+- A person is only added beside a crossing in the same direction, and never at a turnback. So a lone
+  visitor whose exit was missed has their entry removed. No crossing is turned around.
+- The first and last 30 s of a stillness aren't known to be empty, since the sensors don't agree to
+  the second. A crossing in the rest is removed, so a sensor stuck at `still` removes them all.
+- If `still` is repeated after a crossing, the stillness starts again, and its earlier part isn't
+  known to be empty: a `moving` may have been lost.
+- A last stillness is only known to last until the log's last line.
+- A log starts with the fewest people inside that explain it, and may end with people inside.
+  Neither is a correction.
+- An overflow is always part of a gathering, even if it has fewer people than `--min-people`.
+- The report points out beams that repeated their state, a doorway that was blocked for a minute or
+  more, and a beam that never cleared.
+- A log with no events, a line that can't be read or a time out of order is refused whole.
+- Lengths of time are shown rounded down to the second.
