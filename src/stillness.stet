@@ -1,6 +1,6 @@
 // Finds when the room is known to be empty, from the motion sensor's long stillness.
-import ./doorway { Crossing }
-import ./sensor_log { SensorLog }
+import ./doorway { Crossing, in_time_order }
+import ./sensor_log { Event, SensorLog }
 
 pub data Span { start: Moment, end: Moment }
 
@@ -18,18 +18,134 @@ const margin = 30s
 
 pub type StillFor = Duration where it >= margin * 2, "must be at least 1m"
 
+// A stillness is broken by motion, or by a repeated "still" once someone has crossed. The rules
+// here spell out the margin, so that a slip in the constant can't change them too.
+spec fn breaks_stillness(event: Event, since: Moment, crossings: [Crossing]) -> Bool {
+  event.signal is :moving
+    or (event.signal is :still and any seen in crossings { since + 30s < seen.at <= event.at })
+}
+
+spec fn is_unbroken(events: [Event], crossings: [Crossing], first: Int, end: Int) -> Bool {
+  0 <= first < end <= events.size
+    and every k in first + 1..end { not breaks_stillness(events[k], events[first].at, crossings) }
+}
+
+// Any "still" begins a stillness, unless it's part of an earlier one.
+spec fn begins_stillness(events: [Event], crossings: [Crossing], index: Int) -> Bool {
+  decreases index
+
+  0 <= index < events.size and events[index].signal is :still and every earlier in 0..index {
+    not (begins_stillness(events, crossings, earlier)
+      and is_unbroken(events, crossings, earlier, index + 1))
+  }
+}
+
+// Whether a stillness runs from one event to another, where there's motion or the log ends.
+pub spec fn is_stillness(events: [Event], crossings: [Crossing], first: Int, last: Int) -> Bool {
+  begins_stillness(events, crossings, first)
+    and first <= last < events.size
+    and if events[last].signal is :moving {
+      is_unbroken(events, crossings, first, last)
+    } else {
+      last == events.size - 1 and is_unbroken(events, crossings, first, events.size)
+    }
+}
+
+spec fn without_margins(since: Moment, until: Moment) -> Span {
+  Span { start: since + 30s, end: until - 30s }
+}
+
+// Whether the spans are all of the long stillnesses, less their margins, and nothing else.
+pub spec fn are_the_empty_times(
+  spans: [Span],
+  events: [Event],
+  crossings: [Crossing],
+  still_for: Duration,
+) -> Bool {
+  all_are_found = every first, began in events {
+    every last, ended in events {
+      if is_stillness(events, crossings, first, last) and ended.at - began.at >= still_for {
+        spans.has(without_margins(began.at, ended.at))
+      }
+    }
+  }
+
+  all_are_found and every span in spans {
+    any first, began in events {
+      any last, ended in events {
+        is_stillness(events, crossings, first, last)
+          and ended.at - began.at >= still_for
+          and span == without_margins(began.at, ended.at)
+      }
+    }
+  }
+}
+
 pub fn known_empty(log: SensorLog, crossings: [Crossing], still_for: StillFor) -> List<Span> {
+  proved require in_time_order(crossings)
   claim are_apart_and_in_order(result)
+  claim are_the_empty_times(result, log.events, crossings, still_for)
+
+  // The room is never taken for empty when someone was seen to move.
+  claim every span in result {
+    every event in log.events {
+      if event.signal is :moving { event.at < span.start or span.end < event.at }
+    }
+  }
 
   var empty = List<Span>(), still_since: Moment? = none
-  for event in log.events {
+  spec events = log.events
+  spec var current = 0
+  for index, event in log.events {
+    invariant if still_since is some(since) {
+      begins_stillness(events, crossings, current)
+        and is_unbroken(events, crossings, current, index)
+        and since == events[current].at
+    }
+
+    invariant every first in 0..index {
+      if begins_stillness(events, crossings, first)
+          and is_unbroken(events, crossings, first, index) {
+        still_since is not none and first == current
+      }
+    }
+
+    invariant are_apart_and_in_order(empty)
+    invariant every span in empty { index > 0 and span.end < events[index - 1].at }
+    invariant if still_since is some(since) {
+      every span in empty { span.end < since }
+    }
+
+    invariant every first, began in events {
+      every last in 0..index {
+        if events[last].signal is :moving
+            and is_stillness(events, crossings, first, last)
+            and events[last].at - began.at >= still_for {
+          empty.has(without_margins(began.at, events[last].at))
+        }
+      }
+    }
+
+    invariant every span in empty {
+      any first, began in events {
+        any last, ended in events {
+          is_stillness(events, crossings, first, last)
+            and ended.at - began.at >= still_for
+            and span == without_margins(began.at, ended.at)
+        }
+      }
+    }
+
     match event.signal {
       :still => {
         // A second "still" may only be a reminder. But if anyone has crossed since the first, the
         // "moving" between them may have been lost, and to carry on would erase a whole gathering.
         is_reminder =
           still_since is some(start) and not has_crossing(crossings, start + margin, event.at)
-        if not is_reminder { still_since = event.at }
+        if not is_reminder {
+          still_since = event.at
+          spec current = index
+        }
       }
       :moving => if empty_part(still_since.take(), event.at, still_for) is some(span) {
         empty.push(span)
@@ -52,11 +168,18 @@ fn empty_part(still_since: Moment?, until: Moment, still_for: StillFor) -> Span?
 }
 
 fn has_crossing(crossings: [Crossing], after: Moment, until: Moment) -> Bool {
+  proved require in_time_order(crossings)
+  claim result == any seen in crossings { after < seen.at <= until }
+
   next = crossings.partition_point(crossing => crossing.at <= after)
   crossings.get(next) is some(crossing) and crossing.at <= until
 }
 
 // The spans have to be in order, as `known_empty` returns them.
 pub fn is_during(spans: [Span], at: Moment) -> Bool {
+  claim if are_apart_and_in_order(spans) {
+    result == any span in spans { span.start <= at <= span.end }
+  }
+
   spans.get(spans.partition_point(span => span.end < at)) is some(next) and next.start <= at
 }

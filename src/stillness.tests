@@ -30,3 +30,9 @@ test "a repeated still starts again only if someone has crossed" {
   expect empty_spans(signals) == [(30, 5370)]
   expect empty_spans(signals, entries: [40]) == [(3630, 5370)]
 }
+
+test "signals at the same instant are taken in the log's order" {
+  expect empty_spans([(0, :still), (20, :moving), (20, :still), (40, :moving)])
+    == [(30, 1170), (1230, 2370)]
+  expect empty_spans([(0, :still), (0, :moving), (40, :moving)]).is_empty()
+}
