@@ -42,6 +42,23 @@ test "corrections are spread over equally doubtful crossings" {
   for index in 0..=80 { expect counts[index + 20] - counts[index] > 20 }
 }
 
+// The slow search below shares the tables of costs, so it wouldn't notice a slip in one.
+test "of two crossings, the more doubtful is corrected, whichever came first" {
+  first_removed: List<Doubt> = [:fleeting, :garbled, :wavering, :slow, :clean]
+  first_doubled: List<Doubt> = [:slow, :garbled, :wavering, :clean, :fleeting]
+  for rank in 0..4 {
+    (removed, kept) =
+      (crossing(:entry, first_removed[rank]), crossing(:entry, first_removed[rank + 1]))
+    expect between_empties([removed, kept, crossing(:exit, :fleeting)]) == [0, 0, 1, 0]
+    expect between_empties([kept, removed, crossing(:exit, :fleeting)]) == [0, 1, 1, 0]
+
+    (doubled, single) =
+      (crossing(:entry, first_doubled[rank]), crossing(:entry, first_doubled[rank + 1]))
+    expect between_empties([doubled, single, exit, exit, exit]) == [0, 2, 3, 2, 1, 0]
+    expect between_empties([single, doubled, exit, exit, exit]) == [0, 1, 3, 2, 1, 0]
+  }
+}
+
 fn cost_of(seen: Crossing, people: Int) -> Int {
   if people == 0 { return cost_to_remove(seen.doubt) }
   cost_to_add(seen.doubt) * people * (people - 1) / 2
