@@ -3,16 +3,76 @@ import ./doorway { Crossing, in_time_order }
 import ./drift
 import ./stillness { Span, are_apart_and_in_order }
 
+part proofs/head_count
+
 // The head count from one crossing to the next.
 pub data Level { span: Span, people: Int }
 
 // A crossing that was counted as `people` and not as one person. Zero means that it was removed.
 pub data Correction { crossing: Crossing, people: Int }
 
+// Whether there's one level before each crossing and one after the last, and they fill the period.
+pub spec fn run_between_crossings(
+  all_levels: [Level],
+  period: Span,
+  crossings: [Crossing],
+) -> Bool {
+  all_levels.size == crossings.size + 1
+    and all_levels[0].span.start == period.start
+    and all_levels[crossings.size].span.end == period.end
+    and every k, crossing in crossings {
+      all_levels[k].span.end == crossing.at and all_levels[k + 1].span.start == crossing.at
+    }
+}
+
+// Whether the crossings in `first..end` are just those after `empty[index - 1]` and before
+// `empty[index]`. The first stretch begins with the log, and the last one ends with it.
+spec fn is_stretch(crossings: [Crossing], empty: [Span], index: Int, first: Int, end: Int) -> Bool {
+  0 <= index <= empty.size
+    and 0 <= first <= end <= crossings.size
+    and every k, crossing in crossings {
+      (k < first) == (index > 0 and crossing.at <= empty[index - 1].end)
+        and (k < end) == (index == empty.size or crossing.at < empty[index].start)
+    }
+}
+
+spec fn is_sparing(
+  stretch: [Crossing],
+  counts: [Int],
+  starts_empty: Bool,
+  ends_empty: Bool,
+) -> Bool {
+  opaque
+  counts.has(0)
+    and drift.corrects_least(stretch, counts, starts_empty, ends_empty)
+    and (not drift.adds_up(stretch, starts_empty, ends_empty)
+      or every k in 0..stretch.size { drift.people_at(stretch, counts, k) == 1 })
+}
+
+// Whether each stretch gets the fewest corrections that it can, and none if it adds up, and has no
+// more people inside than its crossings show.
+pub spec fn corrects_sparingly(counts: [Int], crossings: [Crossing], empty: [Span]) -> Bool {
+  counts.size == crossings.size + 1 and every index in 0..=empty.size {
+    every first in 0..=crossings.size {
+      every end in first..=crossings.size {
+        if is_stretch(crossings, empty, index, first, end) {
+          is_sparing(crossings[first..end], counts[first..end + 1], index > 0, index < empty.size)
+        }
+      }
+    }
+  }
+}
+
+pub spec fn turns_none_around(counts: [Int], crossings: [Crossing]) -> Bool {
+  every k in 0..crossings.size { drift.people_at(crossings, counts, k) >= 0 }
+}
+
+pub spec fn counts_in(all_levels: [Level]) -> [Int] { all_levels.map(level => level.people) }
+
 // Returns the level before each crossing, and then after the last. `period` is what the log covers.
 pub fn levels(period: Span, crossings: [Crossing], empty: [Span]) -> List<Level> {
   proved require in_time_order(crossings) and are_apart_and_in_order(empty)
-  claim result.size == crossings.size + 1
+  claim run_between_crossings(result, period, crossings)
   claim every level in result { level.people >= 0 }
   claim every level in result {
     every span in empty {
@@ -20,12 +80,18 @@ pub fn levels(period: Span, crossings: [Crossing], empty: [Span]) -> List<Level>
     }
   }
 
+  claim corrects_sparingly(counts_in(result), crossings, empty)
+  claim turns_none_around(counts_in(result), crossings)
+
   counts = corrected_counts(crossings, empty)
-  List.filled_by(counts.size, index => {
+  found = List.filled_by(counts.size, index => {
     start = if index == 0 { period.start } else { crossings[index - 1].at }
     end = if index == crossings.size { period.end } else { crossings[index].at }
     Level { span: Span { start, end }, people: counts[index] }
   })
+
+  prove counts_in(found) == counts
+  found
 }
 
 // Whether the count after the first `k` crossings stands at some moment of the span.
@@ -45,8 +111,13 @@ fn corrected_counts(crossings: [Crossing], empty: [Span]) -> List<Int> {
     }
   }
 
+  claim corrects_sparingly(result, crossings, empty)
+  claim turns_none_around(result, crossings)
+
   var counts = List<Int>()
   for index, span in empty {
+    invariant turns_none_around(counts + [0], crossings)
+    invariant is_sparing_before(counts + [0], crossings, empty, index)
     invariant every count in counts { count >= 0 }
     invariant every k in 0..crossings.size {
       (k < counts.size) == (index > 0 and crossings[k].at <= empty[index - 1].end)
@@ -61,16 +132,27 @@ fn corrected_counts(crossings: [Crossing], empty: [Span]) -> List<Int> {
     first_during = crossings.partition_point(crossing => crossing.at < span.start)
     first_after = crossings.partition_point(crossing => crossing.at <= span.end)
     stretch = crossings[counts.size..first_during]
-    counts.extend(
-      drift.head_counts(stretch, starts_empty: index > 0, ends_empty: true)[..stretch.size]
-    )
+    corrected = drift.head_counts(stretch, starts_empty: index > 0, ends_empty: true)
+    spec before = counts
+    counts.extend(corrected[..stretch.size])
 
     // Whatever the beams saw while the room was empty wasn't a person.
     counts.grow_to(first_after, 0)
+    proof add_stretch(before, corrected, counts + [0], crossings, empty, index, first_during)
   }
 
   rest = crossings[counts.size..]
-  counts + drift.head_counts(rest, starts_empty: not empty.is_empty(), ends_empty: false)
+  corrected = drift.head_counts(rest, starts_empty: not empty.is_empty(), ends_empty: false)
+  proof add_stretch(
+    counts,
+    corrected,
+    counts + corrected,
+    crossings,
+    empty,
+    empty.size,
+    crossings.size,
+  )
+  counts + corrected
 }
 
 // The list is read back from the levels, so that no way of changing them can go unlisted.
