@@ -1,5 +1,7 @@
 // Reads the beams' breaks and clears as entries, exits and turnbacks.
-import ./sensor_log { Beam, Event, SensorLog }
+import ./sensor_log { Beam, Event, SensorLog, Signal }
+
+part proofs/doorway
 
 // `sign` is what one person going that way does to the head count.
 pub table Direction | sign: Int | plural: Str {
@@ -73,11 +75,77 @@ pub type Doorway {
 }
   claim (@passage is not none) == (@is_outer_broken or @is_inner_broken)
 
+// Whether the last that a beam reported was a break.
+spec fn is_left_broken(events: [Event], beam: Beam) -> Bool {
+  last = events.last() else return false
+  last.signal == :broken(beam)
+    or (last.signal != :cleared(beam) and is_left_broken(events[..events.size - 1], beam))
+}
+
+spec fn is_left_clear(events: [Event]) -> Bool {
+  not is_left_broken(events, :outer) and not is_left_broken(events, :inner)
+}
+
+// The first signal since both beams were last clear, or none if they're clear now.
+spec fn opening_signal(events: [Event]) -> Signal? {
+  if is_left_clear(events) { return none }
+  opening_signal(events[..events.size - 1]) else events[events.size - 1].signal
+}
+
+// The time and direction of each crossing that the events show.
+pub spec fn crossings_in(events: [Event]) -> [(Moment, Direction)] {
+  last = events.last() else return []
+  earlier = events[..events.size - 1]
+  if not is_left_clear(events) { return crossings_in(earlier) }
+
+  match (opening_signal(earlier), last.signal) {
+    (some(:broken(:outer)), :cleared(:inner)) =>
+      crossings_in(earlier) + [(last.at, Direction.entry)]
+    (some(:broken(:inner)), :cleared(:outer)) => crossings_in(earlier) + [(last.at, Direction.exit)]
+    else => crossings_in(earlier)
+  }
+}
+
+pub spec fn are_the_crossings(crossings: [Crossing], events: [Event]) -> Bool {
+  crossings.map(crossing => (crossing.at, crossing.direction)) == crossings_in(events)
+}
+
+// Someone steps into a clear doorway, does anything at all in the beams, and backs out. The log
+// then shows the same crossings as if they had never come.
+pub proof fn turnback_adds_nothing(before: [Event], visit: [Event], after: [Event], side: Beam) {
+  require is_left_clear(before) and is_left_clear(visit)
+  require visit.first()?.signal == :broken(side) and visit.last()?.signal == :cleared(side)
+  require every k in 1..visit.size { not is_left_clear(visit[..k]) }
+  claim crossings_in(before + visit + after) == crossings_in(before + after)
+
+  nothing_while_blocked(visit, visit.size - 1)
+  clear_doorway_forgets(before, visit)
+  clear_doorway_forgets(before + visit, after)
+  clear_doorway_forgets(before, after)
+}
+
 pub fn Doorway.of(log: SensorLog) -> Doorway {
   claim in_time_order(result.crossings)
+  claim are_the_crossings(result.crossings, log.events)
+  claim (result.blocked_since() is none) == is_left_clear(log.events)
 
   var doorway = Doorway {}
-  for event in log.events { doorway.observe(event) }
+  for index, event in log.events {
+    invariant are_the_crossings(doorway.crossings, log.events[..index])
+    invariant doorway.is_outer_broken == is_left_broken(log.events[..index], :outer)
+    invariant doorway.is_inner_broken == is_left_broken(log.events[..index], :inner)
+    invariant if doorway.passage is some(passage) {
+      opening_signal(log.events[..index]) == :broken(passage.from)
+    }
+
+    invariant in_time_order(doorway.crossings)
+    invariant every crossing in doorway.crossings {
+      index > 0 and crossing.at <= log.events[index - 1].at
+    }
+
+    doorway.observe(event)
+  }
+
   doorway
 }
 
