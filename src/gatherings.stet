@@ -10,15 +10,77 @@ pub data Gathering {
   longest_lull: Duration = 0s,  // The longest time with no crossing.
 }
 
+spec fn is_gathered(levels: [Level], k: Int, fewest: Int) -> Bool {
+  0 <= k < levels.size and levels[k].people >= fewest
+}
+
+// Whether `levels[first..end]` all have at least `fewest` people, and those on each side don't.
+spec fn is_spell(levels: [Level], first: Int, end: Int, fewest: Int) -> Bool {
+  first < end
+    and (every k in first..end { is_gathered(levels, k, fewest) })
+    and not is_gathered(levels, first - 1, fewest)
+    and not is_gathered(levels, end, fewest)
+}
+
+// How many spells begin before `levels[end]`.
+spec fn spells_before(levels: [Level], end: Int, fewest: Int) -> Int {
+  claim result >= 0
+  decreases end
+
+  if end <= 0 { return 0 }
+  begins = is_gathered(levels, end - 1, fewest) and not is_gathered(levels, end - 2, fewest)
+  spells_before(levels, end - 1, fewest) + if begins { 1 } else { 0 }
+}
+
+pub spec fn micros_over(levels: [Level], capacity: Int) -> Int {
+  levels.sum(level => if level.people > capacity {
+    (level.span.end - level.span.start).micros()
+  } else {
+    0
+  })
+}
+
+// Whether each of a gathering's figures is right for its own levels.
+spec fn sums_up(gathering: Gathering, spell: [Level], capacity: Int) -> Bool {
+  opaque
+  over = spell.filter(level => level.people > capacity)
+  spell.size > 0
+    and gathering.span.start == spell[0].span.start
+    and gathering.span.end == spell[spell.size - 1].span.end
+    and spell.all(level => level.people <= gathering.peak)
+    and spell.any(level => level.people == gathering.peak)
+    and gathering.micros_above == micros_over(spell, capacity)
+    and gathering.overflow?.start == over.first()?.span.start
+    and gathering.overflow?.end == over.last()?.span.end
+    and spell.all(level => level.span.end - level.span.start <= gathering.longest_lull)
+    and (gathering.longest_lull == 0s
+      or spell.any(level => level.span.end - level.span.start == gathering.longest_lull))
+}
+
+// Whether there's one gathering for each spell, in the same order, and it sums that spell up.
+pub spec fn are_the_gatherings(
+  found: [Gathering],
+  levels: [Level],
+  capacity: Int,
+  min_people: Int,
+) -> Bool {
+  fewest = min(min_people, capacity + 1)
+  found.size == spells_before(levels, levels.size, fewest) and every first in 0..levels.size {
+    every end in first..=levels.size {
+      if is_spell(levels, first, end, fewest) {
+        place = spells_before(levels, first, fewest)
+        place < found.size and sums_up(found[place], levels[first..end], capacity)
+      }
+    }
+  }
+}
+
 // A gathering is an unbroken spell with at least `min_people` inside. An overflow always is one.
 pub fn find(levels: [Level], capacity: Int, min_people: Int) -> List<Gathering> {
+  claim are_the_gatherings(result, levels, capacity, min_people)
+
   // All of the time above capacity is reported, and no other time is.
-  claim result.sum(gathering => gathering.micros_above)
-    == levels.sum(level => if level.people > capacity {
-      (level.span.end - level.span.start).micros()
-    } else {
-      0
-    })
+  claim result.sum(gathering => gathering.micros_above) == micros_over(levels, capacity)
 
   // No peak is made up, and no overflow is higher than every peak.
   claim every gathering in result { levels.any(level => level.people == gathering.peak) }
@@ -31,7 +93,32 @@ pub fn find(levels: [Level], capacity: Int, min_people: Int) -> List<Gathering> 
   }
 
   var found = List<Gathering>(), is_under_way = false
-  for level in levels {
+  spec fewest = min(min_people, capacity + 1)
+  spec var began = 0
+  for index, level in levels {
+    invariant is_under_way == is_gathered(levels, index - 1, fewest)
+    invariant found.size == spells_before(levels, index, fewest)
+    invariant if is_under_way {
+      0 <= began < index
+        and not is_gathered(levels, began - 1, fewest)
+        and (every k in began..index { is_gathered(levels, k, fewest) })
+        and spells_before(levels, began, fewest) == found.size - 1
+        and sums_up(found[found.size - 1], levels[began..index], capacity)
+    }
+
+    invariant every first in 0..index {
+      every end in first..index {
+        if is_spell(levels, first, end, fewest) {
+          place = spells_before(levels, first, fewest)
+          place < found.size - (if is_under_way { 1 } else { 0 })
+            and sums_up(found[place], levels[first..end], capacity)
+        }
+      }
+    }
+
+    invariant found.sum(gathering => gathering.micros_above)
+      == micros_over(levels[..index], capacity)
+
     if level.people < min_people and level.people <= capacity {
       is_under_way = false
       continue
@@ -39,10 +126,13 @@ pub fn find(levels: [Level], capacity: Int, min_people: Int) -> List<Gathering> 
 
     if not is_under_way {
       found.push(Gathering { span: level.span, peak: level.people })
+      spec began = index
     }
 
     is_under_way = true
     found[found.size - 1].include(level, capacity)
+    prove levels[began..index + 1] == levels[began..index] + [level]
+    prove sums_up(found[found.size - 1], levels[began..index] + [level], capacity)
   }
 
   found
@@ -69,6 +159,13 @@ pub table Caveat   | description: Str {
 const longest_likely_lull = 1h
 
 pub fn Gathering.caveat(self, empty: [Span]) -> Caveat? {
+  claim if stillness.are_apart_and_in_order(empty) {
+    (result is none)
+      == (empty.any(span => span.end <= @span.start)
+        and empty.any(span => @span.end <= span.start)
+        and @longest_lull <= 1h)
+  }
+
   if not (empty.first() is some(first) and first.end <= @span.start) { return :not_empty_before }
   if not (empty.last() is some(last) and @span.end <= last.start) { return :not_empty_after }
   if @longest_lull > longest_likely_lull { :long_lull } else { none }
