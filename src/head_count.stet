@@ -155,9 +155,24 @@ fn corrected_counts(crossings: [Crossing], empty: [Span]) -> List<Int> {
   counts + corrected
 }
 
+// Whether the list has each crossing that wasn't counted as one person, once and in order, with the
+// number that it was counted as.
+pub spec fn are_the_corrections(
+  listed: [Correction],
+  crossings: [Crossing],
+  counts: [Int],
+) -> Bool {
+  changed = range_list(0, crossings.size).filter(k => drift.people_at(crossings, counts, k) != 1)
+  listed.size == changed.size and every place, k in changed {
+    crossings.get(k) == listed[place].crossing
+      and listed[place].people == drift.people_at(crossings, counts, k)
+  }
+}
+
 // The list is read back from the levels, so that no way of changing them can go unlisted.
 pub fn corrections(crossings: [Crossing], corrected: [Level]) -> List<Correction> {
   require corrected.size == crossings.size + 1
+  claim are_the_corrections(result, crossings, counts_in(corrected))
 
   // Every crossing either moves the head count by one person, or is listed with how far it does.
   claim every k, crossing in crossings {
@@ -175,7 +190,16 @@ pub fn corrections(crossings: [Crossing], corrected: [Level]) -> List<Correction
       + result.sum(listed => (listed.people - 1) * listed.crossing.direction.sign)
 
   var found = List<Correction>()
+  spec counts = counts_in(corrected)
   for index, crossing in crossings {
+    invariant found.size
+      == range_list(0, index).filter(k => drift.people_at(crossings, counts, k) != 1).size
+    invariant every place, at in range_list(0, index)
+        .filter(k => drift.people_at(crossings, counts, k) != 1) {
+      crossings.get(at) == found[place].crossing
+        and found[place].people == drift.people_at(crossings, counts, at)
+    }
+
     people = (corrected[index + 1].people - corrected[index].people) * crossing.direction.sign
     if people != 1 { found.push(Correction { crossing, people }) }
   }

@@ -21,12 +21,41 @@ pub data Survey {
 // Returns none if the log has no events.
 pub fn Survey.of(log: SensorLog, room: Room) -> Survey? {
   claim (result is none) == log.events.is_empty()
+
+  // The survey is of this room and all of this log, and turnbacks aren't among its crossings.
+  claim if result is some(survey) {
+    survey.room == room
+      and survey.period.start == log.events[0].at
+      and survey.period.end == log.events[log.events.size - 1].at
+      and doorway.are_the_crossings(survey.doorway.crossings, log.events)
+      and stillness.are_the_empty_times(
+        survey.empty, log.events, survey.doorway.crossings, room.still_for,
+      )
+      and head_count.run_between_crossings(survey.levels, survey.period, survey.doorway.crossings)
+  }
+
+  // The head count is never negative, and is zero whenever the room is known to be empty.
   claim if result is some(survey) {
     every level in survey.levels {
       level.people >= 0 and every span in survey.empty {
         if level.span.start <= span.end and span.start <= level.span.end { level.people == 0 }
       }
     }
+  }
+
+  // No more is corrected than has to be, and every correction is listed.
+  claim if result is some(survey) {
+    (crossings, counts) = (survey.doorway.crossings, head_count.counts_in(survey.levels))
+    head_count.corrects_sparingly(counts, crossings, survey.empty)
+      and head_count.turns_none_around(counts, crossings)
+      and head_count.are_the_corrections(survey.corrections, crossings, counts)
+  }
+
+  // The gatherings are those of the head count, and have all of its time above capacity.
+  claim if result is some(survey) {
+    gatherings.are_the_gatherings(survey.gatherings, survey.levels, room.capacity, room.min_people)
+      and survey.gatherings.sum(gathering => gathering.micros_above)
+        == gatherings.micros_over(survey.levels, room.capacity)
   }
 
   period = Span { start: (try log.events.first()).at, end: (try log.events.last()).at }
