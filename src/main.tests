@@ -1,5 +1,7 @@
 // These tests run the real main on a simulated machine.
 import server/scenarios { CommandResult, run_command }
+import ./audit
+import ./stories { Few, Scene, Story }
 
 // Two people come in together after a first, a fourth looks in and backs out, and three leave.
 // Later something trips the beams of the empty room.
@@ -68,6 +70,57 @@ test "the whole report, from a file or standard input" with scenarios {
     expect run_command("--capacity 2 noon.txt") == expected
     expect run_command("--capacity 2", input: noon) == expected
     expect run_command("--capacity 2 -", input: noon.replace("\n", "\r\n")) == expected
+  })
+}
+
+// Returns the story's report, once every figure in it has been checked.
+fn audited_report(story: [Scene], capacity: Int, min_people: Int = 2) -> Text {
+  told = stories.tell(story)
+  ran = run_command("--capacity {capacity} --min-people {min_people}", input: told.log)
+  expect ran.exit_code == 0 and ran.stderr.is_empty()
+  audit.check_report(ran.stdout, told, capacity, min_people)
+  ran.stdout
+}
+
+const emptied: List<Scene> = [:empty_room(none)]
+
+test "the printed corrections explain every row and both totals" (
+  story: Story,
+  capacity: Few,
+  min_people: Few,
+) with scenarios {
+  with_tool(() => {
+    _ = audited_report(story, capacity, min_people)
+
+    // Few stories have both trusted and uncertain gatherings by chance.
+    _ = audited_report(story + emptied + story + emptied + story, capacity, min_people)
+  })
+}
+
+test "a total is rounded down once, and not for each row" with scenarios {
+  brief: List<Scene> = [:group(:entry, :walking, 2), :group(:exit, :walking, 2)]
+  with_tool(() => {
+    printed = audited_report(emptied + brief + brief + emptied + brief, capacity: 1)
+    expect printed.contains("Above capacity: 2 of 2 gatherings, for 1s in all.")
+    expect printed.contains("Uncertain, so counted apart: 1 of 1 gathering, for under 1s in all.")
+  })
+}
+
+test "several people who are added at one crossing are all listed" with scenarios {
+  crowd: List<Scene> = [:group(:entry, :slow, 1), :group(:exit, :walking, 4)]
+  with_tool(() => {
+    expect audited_report(emptied + crowd + emptied, capacity: 3).contains("added 3 entries")
+  })
+}
+
+test "identical corrections each get a row, even far in the future" with scenarios {
+  entry = ["outer break", "inner break", "outer clear", "inner clear"]
+    .map(signal => "9999-12-31T23:30:00Z {signal}\n")
+    .join("")
+  input = "9999-12-31T23:00:00Z motion still\n{entry}{entry}9999-12-31T23:59:59Z motion moving"
+  with_tool(() => {
+    printed = run_command("--capacity 1", input: input).stdout
+    expect printed.count("9999-12-31 23:30:00.000 UTC  removed 1 entry") == 2
   })
 }
 

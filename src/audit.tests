@@ -1,0 +1,166 @@
+// Checks a printed report as a doubtful reader would: it rebuilds the head count from the story's
+// crossings and the printed corrections, and works out every other figure from that.
+import time
+import zone { Zone }
+import ./stories { Telling }
+
+pub fn check_report(report: Str, told: Telling, capacity: Int, min_people: Int) {
+  [summary, gatherings, corrections, sensors] =
+    report.split_text("\n\n") else panic("a report has four sections")
+  counts = rebuilt_counts(told, rows_in(corrections))
+  expect counts.all(count => count >= 0)
+  expect told.empty_after.all(index => counts[index] == 0)
+
+  spells = spells_in(told, counts, capacity, min_people)
+  expect rows_in(gatherings) == spells.map(spell => spell.row())
+  expect summary.lines().map(line => "{line}")
+    == [
+      "From {stamp(Moment.epoch())} to {stamp(told.now)}",
+      "Capacity: {capacity.with_noun("person", "people")}",
+    ] + total_lines(spells)
+
+  check_tally(sensors, told)
+}
+
+fn check_tally(sensors: Str, told: Telling) {
+  entries = told.sightings.count(seen => seen.way is :entry).with_noun("entry", "entries")
+  exits = told.sightings.count(seen => seen.way is :exit).with_noun("exit")
+  empties = if told.empty_after.is_empty() {
+    "never known to be empty, so drift couldn't be corrected"
+  } else {
+    "known to be empty {told.empty_after.size.with_noun("time")}"
+  }
+
+  lost = match told.sightings.count(seen => seen.gait is :garbled) {
+    0 => ""
+    repeats => "Lines are missing: a beam repeated its state {repeats.with_noun("time")}.\n"
+  }
+
+  expect sensors == """
+    Sensors
+    The beams saw {entries}, {exits} and {told.turnbacks.with_noun("turnback")}.
+    {lost}The room was {empties}.
+
+    """
+}
+
+// Returns the cells below a section's title and the line after it, which is a header or "None."
+fn rows_in(section: Str) -> List<List<Text>> {
+  section.lines()[2..].map(
+    line => line.split_text("  ").filter(cell => not cell.is_blank()).map(cell => "{cell.trim()}")
+  )
+}
+
+fn stamp(at: Moment, clock: Str = "%T") -> Text { Zone.new_utc().format("%a %F {clock} UTC", at) }
+
+// Returns the count before each sighting, and then after the last.
+fn rebuilt_counts(told: Telling, corrections: [List<Text>]) -> List<Int> {
+  var totals: List<Int> = [0], rows_used = 0
+  for index, seen in told.sightings {
+    var people = 1
+    if corrections.get(rows_used) is some([when, change, reason])
+        and when == stamp(seen.at, "%T%.3f") {
+      rows_used += 1
+      if change == "removed 1 {seen.way.name}" {
+        people = 0
+      } else {
+        added = change.words().get(1)?.to_int() else panic("a change has a number")
+        expect added > 0 and change == "added {added.with_noun(seen.way.name, seen.way.plural)}"
+        people += added
+      }
+
+      expect reason
+        == if seen.is_in_empty_room {
+          "came while the room was known to be empty"
+        } else {
+          seen.gait.description
+        }
+    }
+
+    if seen.is_in_empty_room { expect people == 0 }
+    totals.push(totals[index] + people * seen.way.sign)
+  }
+
+  expect rows_used == corrections.size
+
+  // The log starts with the fewest people that explain it, up to the first empty room.
+  first_empty = told.empty_after.first() else told.sightings.size
+  lowest = totals[..first_empty + 1].min() else panic("the totals begin with zero")
+  totals.map(total => total - lowest)
+}
+
+data Step { index: Int, start: Moment, end: Moment, people: Int }
+data Spell { length: Duration, start: Moment, peak: Int, over: List<Step>, caveat: Text? }
+
+fn spells_in(told: Telling, counts: [Int], capacity: Int, min_people: Int) -> List<Spell> {
+  times = [Moment.epoch()] + told.sightings.map(seen => seen.at) + [told.now]
+  steps = List.filled_by(counts.size, index => Step {
+    index,
+    start: times[index],
+    end: times[index + 1],
+    people: counts[index],
+  })
+
+  var spells = List<Spell>()
+  for run in steps.split_where(step => step.people < min(min_people, capacity + 1)) {
+    peak = run.map(step => step.people).max() else continue
+    spells.push(Spell {
+      start: run[0].start,
+      length: run[run.size - 1].end - run[0].start,
+      peak,
+      over: run.filter(step => step.people > capacity),
+      caveat: caveat(run, told.empty_after),
+    })
+  }
+
+  spells
+}
+
+fn caveat(run: [Step], empty_after: [Int]) -> Text? {
+  if not empty_after.any(index => index < run[0].index) { return "not known empty before" }
+  if not empty_after.any(index => index > run[0].index) { return "not known empty after" }
+  if run.any(step => step.end - step.start > 1h) { return "no crossing for over an hour" }
+  none
+}
+
+fn Spell.ms_above(self) -> Int { @over.sum(step => (step.end - step.start).ms()) }
+
+fn Spell.row(self) -> List<Text> {
+  var notes = List<Text>()
+  if @over.first() is some(first) and @over.last() is some(last) {
+    notes.push(
+      "overflow between {time.format(first.start)[11..19]} and {time.format(last.end)[11..19]}"
+    )
+  }
+
+  if @caveat is some(why) { notes.push("uncertain: {why}") }
+  above = if @over.is_empty() { "-" } else { in_words(@ms_above()) }
+  cells: List<Text> = [stamp(@start), in_words(@length.ms()), "{@peak}", above, notes.join("; ")]
+  cells.filter(cell => not cell.is_empty())
+}
+
+fn total_lines(spells: [Spell]) -> List<Text> {
+  if spells.is_empty() { return ["There were no gatherings."] }
+
+  var lines = List<Text>()
+  for (title, is_trusted) in [("Above capacity", true), ("Uncertain, so counted apart", false)] {
+    group = spells.filter(spell => (spell.caveat is none) == is_trusted)
+    peak = group.map(spell => spell.peak).max() else continue
+    share =
+      "{group.count(spell => not spell.over.is_empty())} of {group.size.with_noun("gathering")}"
+    above = in_words(group.sum(spell => spell.ms_above()))
+    lines.push("{title}: {share}, for {above} in all. Highest likely peak: {peak}.")
+  }
+
+  lines
+}
+
+fn in_words(ms: Int) -> Text {
+  (hours, minutes, seconds) = (ms / 3_600_000, ms / 60_000 % 60, ms / 1000 % 60)
+  match ms {
+    1..=999 => "under 1s"
+    0 | 1000..=59_999 => "{seconds}s"
+    60_000..=3_599_999 => "{minutes}m {seconds.zero_pad(2)}s"
+    else => "{hours}h {minutes.zero_pad(2)}m {seconds.zero_pad(2)}s"
+  }
+}
