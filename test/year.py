@@ -1,5 +1,8 @@
 #!/usr/bin/env python3
-"""Simulates a year of a prayer room with a faulty counter, and compares the report with the truth."""
+"""Simulates a year of a prayer room with a faulty counter, and compares the report with the truth.
+
+Here the room empties between all prayers, which is the easy case. busy.py has the hard one.
+"""
 import datetime
 import os
 import random
@@ -46,26 +49,26 @@ def file_through(sequence, people, now):
 
 
 def simulate(days):
-    """Returns the log, each prayer's peak by its hour, and the seconds above capacity."""
-    events, peaks, above = [(0, "motion still")], {}, 0
+    """Returns the log, and each prayer's arrivals and departures by its hour: first all of them,
+    and then without the misses that cancel."""
+    events, everyone, detectable = [(0, "motion still")], {}, {}
     for hour in (day * 24 + hour for day in range(days) for hour in PRAYER_HOURS):
         people = rng.randint(5, 22)
         arrivals, missed_in, coming = file_through(ENTRY, people, hour * 3600)
         departures, missed_out, going = file_through(EXIT, people, arrivals[-1] + 600)
         events += coming + going
         events += [(arrivals[0] + 2, "motion moving"), (departures[-1] + 20, "motion still")]
+        everyone[hour] = (arrivals.copy(), departures.copy())
 
         # A missed entry and a missed exit cancel out, and leave no drift to correct.
         for arrival, departure in zip(missed_in, missed_out):
             arrivals.remove(arrival)
             departures.remove(departure)
-
-        peaks[hour] = len(arrivals)
-        if len(arrivals) > CAPACITY:
-            above += departures[-CAPACITY - 1] - arrivals[CAPACITY]
+        detectable[hour] = (arrivals, departures)
 
     events.append((days * 86400, "motion still"))
-    return "".join(f"{stamp(at)} {signal}\n" for at, signal in sorted(events)), peaks, above
+    log = "".join(f"{stamp(at)} {signal}\n" for at, signal in sorted(events))
+    return log, everyone, detectable
 
 
 def stamp(seconds):
@@ -80,19 +83,33 @@ def reported_peaks(report):
     return peaks
 
 
-def main():
-    log, true_peaks, true_above = simulate(DAYS)
-    command = [os.environ["PROGRAM"], "--capacity", str(CAPACITY)]
-    report = subprocess.check_output(command, input=log, text=True, env={**os.environ, "TZ": "UTC"})
-
+def compare(report, title, prayers):
+    """Returns the share of peaks that are within one person, and of the overflow that's reported."""
     peaks = reported_peaks(report)
-    errors = [peaks.get(hour, 0) - peak for hour, peak in true_peaks.items()]
+    errors = [peaks.get(hour, 0) - len(arrivals) for hour, (arrivals, _) in prayers.items()]
     close = sum(abs(error) <= 1 for error in errors) / len(errors)
+    true_above = sum(
+        departures[-CAPACITY - 1] - arrivals[CAPACITY]
+        for arrivals, departures in prayers.values()
+        if len(arrivals) > CAPACITY
+    )
     total = re.search(r"^Above capacity: .* for (\d+)h (\d+)m", report, re.M)
     share = (int(total[1]) * 3600 + int(total[2]) * 60) / true_above
-    print(f"{close:.1%} of peaks are within one, and {share:.1%} of the overflow is reported")
+    print(f"{title}: {close:.1%} of peaks are within one, and {share:.1%} of the overflow is reported")
+    return close, share
 
-    assert peaks.keys() <= true_peaks.keys(), "a gathering was made up"
+
+def main():
+    log, everyone, detectable = simulate(DAYS)
+    command = [os.environ["PROGRAM"], "--capacity", str(CAPACITY)]
+    report = subprocess.check_output(command, input=log, text=True, env={**os.environ, "TZ": "UTC"})
+    assert reported_peaks(report).keys() <= everyone.keys(), "a gathering was made up"
+
+    close, share = compare(report, "The whole truth", everyone)
+    assert close >= 0.68
+    assert 0.82 <= share <= 1
+
+    close, share = compare(report, "Without the misses that cancel", detectable)
     assert close >= 0.85
     assert 0.9 <= share <= 1.05
 
