@@ -131,6 +131,7 @@ pub fn Doorway.of(log: SensorLog) -> Doorway {
 
   var doorway = Doorway {}
   for index, event in log.events {
+    // The doorway stands for the events so far.
     invariant are_the_crossings(doorway.crossings, log.events[..index])
     invariant doorway.is_outer_broken == is_left_broken(log.events[..index], :outer)
     invariant doorway.is_inner_broken == is_left_broken(log.events[..index], :inner)
@@ -138,7 +139,6 @@ pub fn Doorway.of(log: SensorLog) -> Doorway {
       opening_signal(log.events[..index]) == :broken(passage.from)
     }
 
-    invariant in_time_order(doorway.crossings)
     invariant every crossing in doorway.crossings {
       index > 0 and crossing.at <= log.events[index - 1].at
     }

@@ -102,6 +102,7 @@ pub fn head_counts(crossings: [Crossing], starts_empty: Bool, ends_empty: Bool) 
 
   totals = running_totals(changes)
   lowest = totals.min() else panic("the totals begin with zero")
+  proof lowest_at_the_end(changes, totals)
   counts = totals.map(total => total - lowest)
   proof corrects_at_most(crossings, counts, seen, raised, changes, crossings.size)
   proof none_corrects_less(

@@ -131,8 +131,6 @@ pub fn find(levels: [Level], capacity: Int, min_people: Int) -> List<Gathering> 
 
     is_under_way = true
     found[found.size - 1].include(level, capacity)
-    prove levels[began..index + 1] == levels[began..index] + [level]
-    prove sums_up(found[found.size - 1], levels[began..index] + [level], capacity)
   }
 
   found

@@ -84,14 +84,11 @@ pub fn levels(period: Span, crossings: [Crossing], empty: [Span]) -> List<Level>
   claim turns_none_around(counts_in(result), crossings)
 
   counts = corrected_counts(crossings, empty)
-  found = List.filled_by(counts.size, index => {
+  List.filled_by(counts.size, index => {
     start = if index == 0 { period.start } else { crossings[index - 1].at }
     end = if index == crossings.size { period.end } else { crossings[index].at }
     Level { span: Span { start, end }, people: counts[index] }
   })
-
-  prove counts_in(found) == counts
-  found
 }
 
 // Whether the count after the first `k` crossings stands at some moment of the span.
@@ -116,7 +113,7 @@ fn corrected_counts(crossings: [Crossing], empty: [Span]) -> List<Int> {
 
   var counts = List<Int>()
   for index, span in empty {
-    invariant turns_none_around(counts + [0], crossings)
+    // The zero is the first count of the next stretch, which hasn't been added yet.
     invariant is_sparing_before(counts + [0], crossings, empty, index)
     invariant every count in counts { count >= 0 }
     invariant every k in 0..crossings.size {
@@ -143,6 +140,8 @@ fn corrected_counts(crossings: [Crossing], empty: [Span]) -> List<Int> {
 
   rest = crossings[counts.size..]
   corrected = drift.head_counts(rest, starts_empty: not empty.is_empty(), ends_empty: false)
+
+  // The last stretch is joined on as the others were.
   proof add_stretch(
     counts,
     corrected,

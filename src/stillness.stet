@@ -95,7 +95,7 @@ pub fn known_empty(log: SensorLog, crossings: [Crossing], still_for: StillFor) -
 
   var empty = List<Span>(), still_since: Moment? = none
   spec events = log.events
-  spec var current = 0
+  spec var current = 0  // The event that began the stillness under way.
   for index, event in log.events {
     invariant if still_since is some(since) {
       begins_stillness(events, crossings, current)
@@ -110,12 +110,12 @@ pub fn known_empty(log: SensorLog, crossings: [Crossing], still_for: StillFor) -
       }
     }
 
-    invariant are_apart_and_in_order(empty)
     invariant every span in empty { index > 0 and span.end < events[index - 1].at }
     invariant if still_since is some(since) {
       every span in empty { span.end < since }
     }
 
+    // Each long stillness that has ended has been found.
     invariant every first, began in events {
       every last in 0..index {
         if events[last].signal is :moving
@@ -126,6 +126,7 @@ pub fn known_empty(log: SensorLog, crossings: [Crossing], still_for: StillFor) -
       }
     }
 
+    // Nothing else has.
     invariant every span in empty {
       any first, began in events {
         any last, ended in events {

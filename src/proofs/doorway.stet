@@ -10,10 +10,7 @@ proof fn clear_doorway_forgets(before: [Event], after: [Event]) {
   claim opening_signal(before + after) == opening_signal(after)
   claim crossings_in(before + after) == crossings_in(before) + crossings_in(after)
 
-  if after.size > 0 {
-    clear_doorway_forgets(before, after[..after.size - 1])
-    prove (before + after)[..before.size + after.size - 1] == before + after[..after.size - 1]
-  }
+  if after.size > 0 { clear_doorway_forgets(before, after[..after.size - 1]) }
 }
 
 proof fn nothing_while_blocked(events: [Event], end: Int) {

@@ -115,3 +115,13 @@ proof fn none_corrects_less(
     }
   }
 }
+
+proof fn lowest_at_the_end(changes: [Int], totals: [Int]) {
+  require totals.size == changes.size + 1
+  require every k in 0..=changes.size { totals[k] == changes[..k].sum() }
+  claim if leaves_nobody_behind(changes) {
+    every total in totals { total >= changes.sum() }
+  }
+
+  claim totals[0] == 0 and totals[changes.size] == changes.sum()
+}

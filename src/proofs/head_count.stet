@@ -60,20 +60,8 @@ proof fn add_stretch(
       }
     }
   } by {
-    if index < done {
-      prove end <= before.size
-      prove after[first..end + 1] == (before + [0])[first..end + 1]
-    } else {
+    if index == done {
       stretch_is_unique(crossings, empty, index, first, end, before.size, stop)
-      prove after[first..end + 1] == added
-    }
-  }
-
-  prove every k in 0..crossings.size { drift.people_at(crossings, after, k) >= 0 } by {
-    if k < before.size {
-      prove drift.people_at(crossings, before + [0], k) >= 0
-    } else if k < stop {
-      prove drift.people_at(crossings[before.size..stop], added, k - before.size) >= 0
     }
   }
 }
