@@ -35,6 +35,16 @@ test "what makes a crossing doubtful" {
   expect after("OIIoi").doubts() == [:garbled]
 }
 
+test "a crossing with several doubts gets the first of fleeting, garbled, wavering and slow" {
+  expect after("OIIiIoi", 30ms).doubts() == [:fleeting]
+  expect after("OIIiIoi", 1s).doubts() == [:garbled]
+  expect after("OIiIoi", 1s).doubts() == [:wavering]
+}
+
+test "a crossing of exactly 0.2 s isn't fleeting" {
+  expect after("OIiIoi", 40ms).doubts() == [:wavering]
+}
+
 test "beams that clear at the same instant leave the direction in doubt" {
   var doorway = after("OIo")
   doorway.observe(Event { at: Moment.from_ms(300), signal: :cleared(:inner) })

@@ -45,3 +45,25 @@ test "an added crossing is listed" {
   expect corrections(crossings, levels(span(0, 30), crossings, [span(0, 10)]))
     == [Correction { crossing: crossings[0], people: 2 }]
 }
+
+test "the doubtful crossing is the one corrected, before, between and after the empty times" {
+  (before, between, after) = (each(0, 1), each(3, 4), each(6, 7))
+  var crossings = List<Crossing>()
+  for second in [1, 21] {
+    crossings += [
+      crossing(second, :entry),
+      crossing(second + 1, :entry),
+      crossing(second + 2, :exit),
+    ]
+  }
+
+  crossings += [41, 42].map(at => crossing(at, :entry))
+    + [43, 44, 45].map(at => crossing(at, :exit))
+  for index in [before, between, after] { crossings[index].doubt = :garbled }
+
+  expect corrections(crossings, levels(span(0, 50), crossings, [span(10, 20), span(30, 40)])) == [
+    Correction { crossing: crossings[before], people: 0 },
+    Correction { crossing: crossings[between], people: 0 },
+    Correction { crossing: crossings[after], people: 2 },
+  ]
+}

@@ -132,6 +132,16 @@ test "the options and the time zone change the report" with scenarios {
   })
 }
 
+test "by default, a stillness has to last 20 minutes" with scenarios {
+  still = "2027-01-08T11:00:00Z motion still"
+  with_tool(() => {
+    short = run_command("--capacity 2", input: "{still}\n2027-01-08T11:19:59.999Z motion moving")
+    long = run_command("--capacity 2", input: "{still}\n2027-01-08T11:20:00Z motion moving")
+    expect short.stdout.contains("never known to be empty")
+    expect long.stdout.contains("known to be empty 1 time.")
+  })
+}
+
 test "an uncorrected count isn't offered as evidence" with scenarios {
   with_tool(() => {
     printed = run_command("--capacity 2 --still-for 2h noon.txt").stdout
