@@ -28,6 +28,7 @@ pub fn Survey.of(log: SensorLog, room: Room) -> Survey? {
       and survey.period.start == log.events[0].at
       and survey.period.end == log.events[log.events.size - 1].at
       and doorway.are_the_crossings(survey.doorway.crossings, log.events)
+      and stillness.are_apart_and_in_order(survey.empty)
       and stillness.are_the_empty_times(
         survey.empty, log.events, survey.doorway.crossings, room.still_for,
       )
