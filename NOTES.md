@@ -2,6 +2,10 @@
 
 ## Open questions
 
+- Should a gathering be uncertain if it's far from any known empty time, or if its stretch needed many
+  corrections? Today it isn't, so a busy room's overflow can be overstated with no warning in the
+  report (README.md has figures). Either rule needs a limit from the owner, and could leave a busy
+  room with no trusted gatherings at all.
 - What does the real counter's log look like? The spec gives no format, so README.md sets one.
 - How long is "long stillness"? People pray without moving much, so it's 20 minutes unless
   `--still-for` says otherwise. Someone asleep for longer than that is taken for an empty room.
@@ -39,4 +43,5 @@
 - The report points out beams that repeated their state, a doorway that was blocked for a minute or
   more, and a beam that never cleared.
 - A log with no events, a line that can't be read or a time out of order is refused whole.
-- Lengths of time are shown rounded down to the second.
+- Lengths of time are shown rounded down to the second. A total is rounded once, so it can be more
+  than the sum of its printed rows, by under a second for each.

@@ -63,27 +63,61 @@ both at once. `still` marks when motion stopped, and may be repeated to show tha
 
 ## Reading the result
 
-The peaks are estimates, and tend to be low: a missed entry and a missed exit cancel out, and leave
-nothing to correct. A gathering is *uncertain*, and is totaled apart, unless the room was known to be
-empty at some time before it and some time after. So is one with no crossing for over an hour, since
-the counter may have been off.
+The figures are estimates, and **can be too low or too high**.
+
+- They run low if the room empties between prayers. A missed entry and a missed exit cancel out, and
+  leave nothing to correct.
+- They run high in a busy room that's seldom still for 20 minutes. Someone whose exit was missed can
+  stay in the count for hours, through several prayers. **The report doesn't mark this as uncertain.**
+  The sign is its last line: be wary if the room was known to be empty only once or twice a day.
+
+This is how much of the true time above capacity was reported, in simulations with five prayers a
+day. It hasn't been tried at a real door.
+
+| The simulated room | By default | With `--still-for 5m` |
+|-|-|-|
+| Empty between all prayers, with pairs, swinging bags and misses | 85% | not measured |
+| 300 lone visitors a day from 05:00 to 23:00, and 3% of crossings missed | 113% (108% to 117%) | 102% (98% to 105%) |
+| The same, with visitors around the clock | 153% (116% to 401%) | 100% (99% to 104%) |
+
+The first row is one year (test/year.py), in which 71% of peaks are within one person. Leaving the
+misses that cancel out of the truth gives 95% of the time and 97% of peaks. The other rows are the
+mean and range of 20 runs of four weeks (test/busy.py). Everyone in them keeps moving, so a shorter
+`--still-for` costs nothing there. In a real room it may take people who pray quietly for an empty room.
+
+A gathering is *uncertain*, and is totaled apart, unless the room was known to be empty at some time
+before it and some time after, however long that was. So is one with no crossing for over an hour,
+since the counter may have been off.
 
 ## What's proved, and what's tested
 
-Proved, for every log that gets a report:
+Proved for every log that gets a report, from its events as they were read to the figures before
+they're printed (start at `Survey.of` in src/survey.stet):
 
-- The head count is a whole number, is never negative, and is zero throughout each time that was
-  found to be empty. Finding those times in the motion signals is only tested.
-- Nothing is counted until both beams are clear. A passage that ends on the side where it began is
-  never a crossing, and any other is exactly one.
-- Each crossing either moves the head count by one person, or is on the list of corrections with
-  the number that it was counted as.
-- The gatherings' times above capacity add up to exactly the time that the head count was above it.
+- Nothing is counted until both beams are clear. A passage that ends on the other side is exactly one
+  crossing. One that ends where it began leaves the log with the same entries and exits, at the same
+  times, as if it had never happened.
+- The room is known to be empty in each long stillness, less 30 s at each end, and at no other time.
+  A stillness that's cut short by a repeated `still` after a crossing doesn't count (see NOTES.md).
+- The head count is a whole number, is never negative, and is zero throughout those times.
+- Before, between and after those times, a count that adds up is left alone, and any other has as few
+  people added or removed as possible. No entry is counted as an exit, or the other way around.
+- The list of corrections has just the crossings that weren't counted as one person, once each and
+  in order, with the number that each was counted as.
+- Each unbroken spell with enough people is one gathering. Its peak is the highest head count within
+  it, and its time above capacity is its own. Those times add up to exactly the time that the head
+  count was above capacity.
+- A gathering is uncertain in just the cases given above.
+
+The proofs don't say that the head count is the true one, or that the command always finishes
+without a crash. Indexes and overflow are checked at run time.
 
 Only tested:
 
-- The corrections are as few as possible and fall on the most doubtful crossings, by comparison
-  with a slow search. That there's always a crossing to correct is checked at run time.
-- Reading the log, judging doubt, where gatherings begin and end, their peaks, which are uncertain,
-  and printing the report.
-- Accuracy, on a simulated year with a faulty counter. It hasn't been tried at a real door.
+- Reading the log and the options, judging each crossing's doubt, and the tallies of turnbacks,
+  repeated signals and blockages.
+- That the corrections fall on the most doubtful crossings, by comparison with a slow search.
+- Printing the report, and adding up its two totals. A test runs the command on generated stories,
+  rebuilds the head count from the printed corrections, and checks each row and both totals against it.
+- Accuracy, as in the table above. With a perfect counter, the busy room's time above capacity and
+  highest peak are exact.
