@@ -78,6 +78,21 @@ test "a reader can rebuild the head count from the crossings and the list" (stor
   }
 }
 
+test "a missed exit doesn't outlast a long stillness that's repeated just as someone arrives" {
+  leaves_unseen: Story = [(:long, :moving), (:no_time, :enter(:walking))]
+  nobody: Story = [(:short, :still), (:long, :still)]
+  two_arrive: Story = [
+    (:short, :enter(:walking)),
+    (:no_time, :still),
+    (:no_time, :moving),
+    (:margin, :enter(:walking)),
+  ]
+  two_leave: Story = [(:short, :leave(:walking)), (:margin, :leave(:slow))]
+
+  survey = survey_of(leaves_unseen + nobody + two_arrive + two_leave + nobody)
+  expect survey.gatherings.map(gathering => gathering.peak) == [2]
+}
+
 test "any signals at all give levels that cover the log without a gap" (
   signals: List<(Wait, sensor_log.Signal)>,
 ) {
