@@ -81,10 +81,38 @@ pub spec fn are_the_empty_times(
   }
 }
 
+// Whether the sensor said "still" at both events, and nobody moved or crossed between them.
+spec fn is_confirmed(events: [Event], crossings: [Crossing], first: Int, last: Int) -> Bool {
+  0 <= first <= last < events.size
+    and events[first].signal is :still
+    and events[last].signal is :still
+    and (every k in first..last { events[k].signal is not :moving })
+    and every seen in crossings { not (events[first].at < seen.at <= events[last].at) }
+}
+
+// Whether the spans cover each long stillness that was confirmed, whatever came before or after it.
+pub spec fn cover_the_confirmed(
+  spans: [Span],
+  events: [Event],
+  crossings: [Crossing],
+  still_for: Duration,
+) -> Bool {
+  every first, began in events {
+    every last, ended in events {
+      if is_confirmed(events, crossings, first, last) and ended.at - began.at >= still_for {
+        any span in spans { span.start <= began.at + 30s and ended.at - 30s <= span.end }
+      }
+    }
+  }
+}
+
 pub fn known_empty(log: SensorLog, crossings: [Crossing], still_for: StillFor) -> List<Span> {
   proved require in_time_order(crossings)
   claim are_apart_and_in_order(result)
   claim are_the_empty_times(result, log.events, crossings, still_for)
+
+  // An empty room is never forgotten, which would carry one prayer's drift into the next.
+  claim cover_the_confirmed(result, log.events, crossings, still_for)
 
   // The room is never taken for empty when someone was seen to move.
   claim every span in result {

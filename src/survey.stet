@@ -44,6 +44,13 @@ pub fn Survey.of(log: SensorLog, room: Room) -> Survey? {
     }
   }
 
+  // Nothing else in the log can undo what a long, confirmed stillness showed.
+  claim if result is some(survey) {
+    stillness.cover_the_confirmed(
+      survey.empty, log.events, survey.doorway.crossings, room.still_for,
+    )
+  }
+
   // No more is corrected than has to be, and every correction is listed.
   claim if result is some(survey) {
     (crossings, counts) = (survey.doorway.crossings, head_count.counts_in(survey.levels))
