@@ -18,7 +18,8 @@
 ## Rules that must always hold
 
 1. The head count is a whole number, and is never negative.
-2. The head count is zero whenever the room is known to be empty.
+2. The head count is zero whenever the room is known to be empty. Nothing later in the log undoes a
+   long stillness that a second `still` confirmed before anyone crossed.
 3. Someone who steps in and backs out adds nothing.
 4. Every added or removed crossing is listed.
 5. No more is corrected than has to be, and the most doubtful crossings are corrected first.
@@ -34,8 +35,9 @@
   visitor whose exit was missed has their entry removed. No crossing is turned around.
 - The first and last 30 s of a stillness aren't known to be empty, since the sensors don't agree to
   the second. A crossing in the rest is removed, so a sensor stuck at `still` removes them all.
-- If `still` is repeated after a crossing, the stillness starts again, and its earlier part isn't
-  known to be empty: a `moving` may have been lost.
+- If `still` is repeated after a crossing, a `moving` may have been lost. So a new stillness begins,
+  and the old one is only known to have lasted until its own last `still`. A crossing in a
+  stillness's first 30 s doesn't do this.
 - A last stillness is only known to last until the log's last line.
 - A log starts with the fewest people inside that explain it, and may end with people inside.
   Neither is a correction.

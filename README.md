@@ -98,7 +98,8 @@ they're printed (start at `Survey.of` in src/survey.stet):
   crossing. One that ends where it began leaves the log with the same entries and exits, at the same
   times, as if it had never happened.
 - The room is known to be empty in each long stillness, less 30 s at each end, and at no other time.
-  A stillness that's cut short by a repeated `still` after a crossing doesn't count (see NOTES.md).
+  A repeated `still` after a crossing cuts a stillness short at the `still` before (see NOTES.md).
+  Two `still` lines that are far enough apart, with no motion or crossing between, always count.
 - The head count is a whole number, is never negative, and is zero throughout those times.
 - Before, between and after those times, a count that adds up is left alone, and any other has as few
   people added or removed as possible. No entry is counted as an exit, or the other way around.

@@ -40,14 +40,32 @@ spec fn begins_stillness(events: [Event], crossings: [Crossing], index: Int) -> 
   }
 }
 
-// Whether a stillness runs from one event to another, where there's motion or the log ends.
+// Whether `events[stop]` breaks a stillness, which is then known to have lasted until
+// `events[last]`. That's the motion that broke it, or else the last "still" before the break.
+spec fn is_ended(events: [Event], crossings: [Crossing], first: Int, last: Int, stop: Int) -> Bool {
+  first <= last <= stop < events.size
+    and is_unbroken(events, crossings, first, stop)
+    and breaks_stillness(events[stop], events[first].at, crossings)
+    and if events[stop].signal is :moving {
+      last == stop
+    } else {
+      is_last_still(events, last, stop)
+    }
+}
+
+spec fn is_last_still(events: [Event], last: Int, end: Int) -> Bool {
+  0 <= last < end <= events.size
+    and events[last].signal is :still
+    and every k in last + 1..end { events[k].signal is not :still }
+}
+
+// Whether a stillness runs from one event to another. If nothing breaks it, it ends with the log.
 pub spec fn is_stillness(events: [Event], crossings: [Crossing], first: Int, last: Int) -> Bool {
   begins_stillness(events, crossings, first)
-    and first <= last < events.size
-    and if events[last].signal is :moving {
-      is_unbroken(events, crossings, first, last)
+    and if is_unbroken(events, crossings, first, events.size) {
+      last == events.size - 1
     } else {
-      last == events.size - 1 and is_unbroken(events, crossings, first, events.size)
+      any stop in 0..events.size { is_ended(events, crossings, first, last, stop) }
     }
 }
 
@@ -121,35 +139,40 @@ pub fn known_empty(log: SensorLog, crossings: [Crossing], still_for: StillFor) -
     }
   }
 
-  var empty = List<Span>(), still_since: Moment? = none
+  var empty = List<Span>()
+  var under_way: Span? = none  // From a stillness's first "still" to its latest.
   spec events = log.events
   spec var current = 0  // The event that began the stillness under way.
+  spec var latest = 0   // The last "still" so far.
   for index, event in log.events {
-    invariant if still_since is some(since) {
+    invariant if under_way is some(still) {
       begins_stillness(events, crossings, current)
         and is_unbroken(events, crossings, current, index)
-        and since == events[current].at
+        and is_last_still(events, latest, index)
+        and still == Span { start: events[current].at, end: events[latest].at }
     }
 
     invariant every first in 0..index {
       if begins_stillness(events, crossings, first)
           and is_unbroken(events, crossings, first, index) {
-        still_since is not none and first == current
+        under_way is not none and first == current
       }
     }
 
     invariant every span in empty { index > 0 and span.end < events[index - 1].at }
-    invariant if still_since is some(since) {
-      every span in empty { span.end < since }
+    invariant if under_way is some(still) {
+      every span in empty { span.end < still.start }
     }
 
     // Each long stillness that has ended has been found.
     invariant every first, began in events {
       every last in 0..index {
-        if events[last].signal is :moving
-            and is_stillness(events, crossings, first, last)
-            and events[last].at - began.at >= still_for {
-          empty.has(without_margins(began.at, events[last].at))
+        every stop in 0..index {
+          if begins_stillness(events, crossings, first)
+              and is_ended(events, crossings, first, last, stop)
+              and events[last].at - began.at >= still_for {
+            empty.has(without_margins(began.at, events[last].at))
+          }
         }
       }
     }
@@ -165,35 +188,50 @@ pub fn known_empty(log: SensorLog, crossings: [Crossing], still_for: StillFor) -
       }
     }
 
-    match event.signal {
-      :still => {
-        // A second "still" may only be a reminder. But if anyone has crossed since the first, the
-        // "moving" between them may have been lost, and to carry on would erase a whole gathering.
-        is_reminder =
-          still_since is some(start) and not has_crossing(crossings, start + margin, event.at)
-        if not is_reminder {
-          still_since = event.at
-          spec current = index
+    // Each long stillness that's been confirmed is covered, or is part of the one under way.
+    invariant every first, began in events {
+      every last in 0..index {
+        if is_confirmed(events, crossings, first, last)
+            and events[last].at - began.at >= still_for {
+          (under_way is not none and current <= first) or any span in empty {
+            span.start <= began.at + 30s and events[last].at - 30s <= span.end
+          }
         }
       }
-      :moving => if empty_part(still_since.take(), event.at, still_for) is some(span) {
-        empty.push(span)
+    }
+
+    match event.signal {
+      // A second "still" may only be a reminder. But if anyone has crossed since the first, a
+      // "moving" may have been lost, and to carry on would erase a whole gathering. So the
+      // stillness ends at its last reminder, and a new one begins.
+      :still => if edit under_way is some(still)
+          and not has_crossing(crossings, still.start + margin, event.at) {
+        still.end = event.at
+      } else {
+        if under_way is some(ended) { add_if_long(edit empty, ended, still_for) }
+        under_way = Span { start: event.at, end: event.at }
+        spec current = index
+      }
+      :moving => if under_way.take() is some(still) {
+        add_if_long(edit empty, Span { ..still, end: event.at }, still_for)
       }
       :broken(_) | :cleared(_) => {}
     }
+
+    spec latest = if event.signal is :still { index } else { latest }
   }
 
-  if log.events.last() is some(last) and empty_part(still_since, last.at, still_for) is some(span) {
-    empty.push(span)
+  if under_way is some(still) and log.events.last() is some(last) {
+    add_if_long(edit empty, Span { ..still, end: last.at }, still_for)
   }
 
   empty
 }
 
-fn empty_part(still_since: Moment?, until: Moment, still_for: StillFor) -> Span? {
-  since = try still_since
-  if until - since < still_for { return none }
-  Span { start: since + margin, end: until - margin }
+fn add_if_long(edit empty: List<Span>, still: Span, still_for: StillFor) {
+  if still.length() >= still_for {
+    empty.push(Span { start: still.start + margin, end: still.end - margin })
+  }
 }
 
 fn has_crossing(crossings: [Crossing], after: Moment, until: Moment) -> Bool {

@@ -31,6 +31,14 @@ test "a repeated still starts again only if someone has crossed" {
   expect empty_spans(signals, entries: [40]) == [(3630, 5370)]
 }
 
+test "a stillness that starts again is known up to its last reminder, if that's long enough" {
+  expect empty_spans(
+    [(0, :still), (10, :still), (20, :still), (60, :still), (90, :moving)],
+    entries: [40],
+  ) == [(30, 1170), (3630, 5370)]
+  expect empty_spans([(0, :still), (19, :still), (60, :still)], entries: [40]).is_empty()
+}
+
 test "signals at the same instant are taken in the log's order" {
   expect empty_spans([(0, :still), (20, :moving), (20, :still), (40, :moving)])
     == [(30, 1170), (1230, 2370)]
