@@ -152,6 +152,14 @@ test "an uncorrected count isn't offered as evidence" with scenarios {
   })
 }
 
+test "the summary says how many gatherings are uncertain, even if none overflowed" with scenarios {
+  with_tool(() => {
+    printed = run_command("--capacity 9 --still-for 2h noon.txt").stdout
+    expect printed.lines()[2]
+      == "Uncertain, so counted apart: 1 gathering, with 0 above capacity, for 0s in all. Highest likely peak: 3."
+  })
+}
+
 test "a stuck beam is pointed out" with scenarios {
   with_tool(() => {
     printed =
