@@ -143,13 +143,19 @@ fn total_lines(spells: [Spell]) -> List<Text> {
   if spells.is_empty() { return ["There were no gatherings."] }
 
   var lines = List<Text>()
-  for (title, is_trusted) in [("Above capacity", true), ("Uncertain, so counted apart", false)] {
+  for is_trusted in [true, false] {
     group = spells.filter(spell => (spell.caveat is none) == is_trusted)
     peak = group.map(spell => spell.peak).max() else continue
-    share =
-      "{group.count(spell => not spell.over.is_empty())} of {group.size.with_noun("gathering")}"
+    (size, over) =
+      (group.size.with_noun("gathering"), group.count(spell => not spell.over.is_empty()))
+    opening = if is_trusted {
+      "Above capacity: {over} of {size}"
+    } else {
+      "Uncertain, so counted apart: {size}, with {over} above capacity"
+    }
+
     above = in_words(group.sum(spell => spell.ms_above()))
-    lines.push("{title}: {share}, for {above} in all. Highest likely peak: {peak}.")
+    lines.push("{opening}, for {above} in all. Highest likely peak: {peak}.")
   }
 
   lines

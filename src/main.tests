@@ -102,7 +102,9 @@ test "a total is rounded down once, and not for each row" with scenarios {
   with_tool(() => {
     printed = audited_report(emptied + brief + brief + emptied + brief, capacity: 1)
     expect printed.contains("Above capacity: 2 of 2 gatherings, for 1s in all.")
-    expect printed.contains("Uncertain, so counted apart: 1 of 1 gathering, for under 1s in all.")
+    expect printed.contains(
+      "Uncertain, so counted apart: 1 gathering, with 1 above capacity, for under 1s in all."
+    )
   })
 }
 
@@ -146,7 +148,7 @@ test "an uncorrected count isn't offered as evidence" with scenarios {
   with_tool(() => {
     printed = run_command("--capacity 2 --still-for 2h noon.txt").stdout
     expect not printed.contains("Above capacity:")
-    expect printed.contains("Uncertain, so counted apart: 1 of 1 gathering")
+    expect printed.contains("Uncertain, so counted apart: 1 gathering, with 1 above capacity")
     expect printed.contains("uncertain: not known empty before")
     expect printed.contains("The room was never known to be empty")
   })
