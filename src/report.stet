@@ -23,17 +23,29 @@ fn summary(found: Survey, local: Zone) -> Text {
     "From {date_and_time(found.period.start, local)} to {date_and_time(found.period.end, local)}\n"
   text.add("Capacity: {found.room.capacity.with_noun("person", "people")}\n")
   if found.gatherings.is_empty() { text.add("There were no gatherings.\n") }
-  if totals(trusted) is some(line) { text.add("Above capacity: {line}\n") }
-  if totals(uncertain) is some(line) { text.add("Uncertain, so counted apart: {line}\n") }
+  if totals(trusted) is some(figures) {
+    text.add("Above capacity: {overflows(trusted)} of {number(trusted)}, {figures}\n")
+  }
+
+  if totals(uncertain) is some(figures) {
+    text.add("Uncertain, so counted apart: {number(uncertain)}, ")
+    text.add("with {overflows(uncertain)} above capacity, {figures}\n")
+  }
+
   text
+}
+
+fn number(group: [Gathering]) -> Text { group.size.with_noun("gathering") }
+
+fn overflows(group: [Gathering]) -> Text {
+  group.count(gathering => gathering.overflow is not none).with_commas()
 }
 
 // Returns none if there are no gatherings.
 fn totals(group: [Gathering]) -> Text? {
   peak = try group.map(gathering => gathering.peak).max()
-  overflows = group.count(gathering => gathering.overflow is not none)
   above = length(group.sum(gathering => gathering.micros_above) * 1us)
-  "{overflows.with_commas()} of {group.size.with_noun("gathering")}, for {above} in all. Highest likely peak: {peak}."
+  "for {above} in all. Highest likely peak: {peak}."
 }
 
 fn gatherings_table(found: Survey, local: Zone) -> Text {
