@@ -45,6 +45,7 @@ The room was known to be empty 6 times.
 
 With no file, it reads standard input. Times are shown in the machine's zone, or the one in `TZ`.
 It exits with 1 for a bad log, 2 for a bad option, file or zone, and 3 if it can't write the report.
+A closed pipe, as with `| head`, ends it quietly with 141.
 
 ## The log
 

@@ -25,3 +25,11 @@ code=0
 "$PROGRAM" --capacity 12 door.txt > /dev/full 2> err || code=$?
 test "$code" = 3
 grep -F 'the report is incomplete' err
+
+# The report has to be longer than a pipe can hold, which may grow to 1 MB.
+for _ in $(seq 30000); do
+  printf '2027-01-08T12:01:00Z %s\n' 'inner break' 'outer break' 'inner clear' 'outer clear'
+done >> door.txt
+{ "$PROGRAM" --capacity 12 door.txt 2> err || echo $? > code; } | head -n 1
+test "$(cat code)" = 141
+test ! -s err
