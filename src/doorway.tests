@@ -56,6 +56,14 @@ test "a stray clear is tallied, and doesn't spoil the next crossing" {
   expect doorway.repeated_signals == 1 and doorway.doubts() == [:clean]
 }
 
+// NOTES.md asks whether it should.
+test "a passage whose last line is lost runs on into the next" {
+  expect after("IOi" + "IOio").doubts() == [:garbled]
+
+  doorway = after(each("IOi" + "OIoi", "OIi" + "IOio"))
+  expect doorway.crossings.is_empty() and doorway.turnbacks == 1 and doorway.repeated_signals == 1
+}
+
 test "a passage of a minute is a blockage, however it ends" {
   sequence = each("OIoi", "OIio")
   expect after(sequence, 20s).blockages == [Blockage { began: Moment.epoch(), length: 1m }]
