@@ -6,7 +6,18 @@
   corrections? Today it isn't, so a busy room's overflow can be overstated with no warning in the
   report (README.md has figures). Either rule needs a limit from the owner, and could leave a busy
   room with no trusted gatherings at all.
+- Should a gathering be uncertain if the doorway was blocked during it, or if it only overflowed by a
+  doubtful crossing? Today it isn't. A fleeting entry and a fleeting exit add up, so both are kept,
+  and a full room is over capacity between them.
+- Should many clean crossings overrule the motion sensor? Today they don't, so a congregation that
+  keeps still for 20 minutes is removed whole. The alternative is to report it as uncertain.
 - What does the real counter's log look like? The spec gives no format, so README.md sets one.
+- Does it lose lines? Today a passage whose last `clear` is lost runs on into the next, even hours
+  later. The two are read as one crossing or one turnback, and the wait as a blocked doorway. The
+  alternative is to end a passage when a beam repeats `break`, which is wrong if blocked beams do that.
+- If a `moving` is lost, should the stillness count until the first entry? Today it only counts until
+  its last `still`, so with no repeats one prayer's drift can reach the next. The alternative could
+  erase a gathering that a latecomer joins.
 - How long is "long stillness"? People pray without moving much, so it's 20 minutes unless
   `--still-for` says otherwise. Someone asleep for longer than that is taken for an empty room.
 - What is a gathering? Here it's an unbroken spell with at least two people inside, unless

@@ -71,6 +71,9 @@ The figures are estimates, and **can be too low or too high**.
 - They run high in a busy room that's seldom still for 20 minutes. Someone whose exit was missed can
   stay in the count for hours, through several prayers. **The report doesn't mark this as uncertain.**
   The sign is its last line: be wary if the room was known to be empty only once or twice a day.
+- A gathering can shrink or vanish if everyone keeps still for 20 minutes, or if they leave in an
+  unbroken line or while a beam is blocked. The sign is a run of removed entries that "looked clean".
+- An overflow by one person may be no more than a swinging bag or a lost line of the log.
 
 This is how much of the true time above capacity was reported, in simulations with five prayers a
 day. It hasn't been tried at a real door.
@@ -112,7 +115,8 @@ they're printed (start at `Survey.of` in src/survey.stet):
 - A gathering is uncertain in just the cases given above.
 
 The proofs don't say that the head count is the true one, or that the command always finishes
-without a crash. Indexes and overflow are checked at run time.
+without a crash. Indexes and overflow are checked at run time. They take the log as it's written, so
+a turnback can still change the count if one of its lines is lost, or two are logged in the wrong order.
 
 Only tested:
 
