@@ -6,25 +6,9 @@
   corrections? Today it isn't, so a busy room's overflow can be overstated with no warning in the
   report (README.md has figures). Either rule needs a limit from the owner, and could leave a busy
   room with no trusted gatherings at all.
-- Should a gathering be uncertain if the doorway was blocked during it, or if it only overflowed by a
-  doubtful crossing? Today it isn't. A fleeting entry and a fleeting exit add up, so both are kept,
-  and a full room is over capacity between them.
+- Should a gathering be uncertain if the doorway was blocked during it? Today it isn't.
 - Should many clean crossings overrule the motion sensor? Today they don't, so a congregation that
   keeps still for 20 minutes is removed whole. The alternative is to report it as uncertain.
-- What does the real counter's log look like? The spec gives no format, so README.md sets one.
-- Does it lose lines? Today a passage whose last `clear` is lost runs on into the next, even hours
-  later. The two are read as one crossing or one turnback, and the wait as a blocked doorway. The
-  alternative is to end a passage when a beam repeats `break`, which is wrong if blocked beams do that.
-- If a `moving` is lost, should the stillness count until the first entry? Today it only counts until
-  its last `still`, so with no repeats one prayer's drift can reach the next. The alternative could
-  erase a gathering that a latecomer joins.
-- How long is "long stillness"? People pray without moving much, so it's 20 minutes unless
-  `--still-for` says otherwise. Someone asleep for longer than that is taken for an empty room.
-- What is a gathering? Here it's an unbroken spell with at least two people inside, unless
-  `--min-people` says otherwise.
-- How far in is "steps in and backs out"? Here, anywhere short of clearing both beams. Someone who
-  clears them and then leaves is an entry and an exit, and is counted for the seconds between.
-- Do the paces and the order of doubt below suit the real door? They're judgments, not measurements.
 
 ## Rules that must always hold
 
@@ -38,6 +22,10 @@
 
 ## Other rules
 
+- A passage lasts from a beam's first break until both are clear. If its last `clear` is lost, it runs
+  on into the next, even hours later, and the two are read as one crossing or one turnback.
+- A turnback goes anywhere short of clearing both beams. Someone who clears them and then leaves is an
+  entry and an exit, and is counted for the seconds between.
 - A crossing is fleeting if it takes under 0.2 s. Otherwise it's garbled if a beam repeats its state
   or two signals share a time, wavering if a beam breaks twice, slow if it takes over 1.5 s, or clean.
 - Fleeting crossings are the first to be removed, and slow ones the first to gain a person. Each
@@ -49,12 +37,19 @@
 - If `still` is repeated after a crossing, a `moving` may have been lost. So a new stillness begins,
   and the old one is only known to have lasted until its own last `still`. A crossing in a
   stillness's first 30 s doesn't do this.
+- If a `moving` is lost and `still` wasn't repeated before the next crossing, that empty time is lost
+  too, so one prayer's drift can reach the next.
 - A last stillness is only known to last until the log's last line.
 - A log starts with the fewest people inside that explain it, and may end with people inside.
   Neither is a correction.
-- An overflow is always part of a gathering, even if it has fewer people than `--min-people`.
+- A gathering is an unbroken spell with at least `--min-people` inside. An overflow is always part of
+  one, even if it has fewer people than that.
+- A doubtful crossing alone doesn't make a gathering uncertain. A fleeting entry and a fleeting exit
+  add up, so both are kept, and a full room is over capacity between them.
 - The report points out beams that repeated their state, a doorway that was blocked for a minute or
   more, and a beam that never cleared.
 - A log with no events, a line that can't be read or a time out of order is refused whole.
+- A leap second (23:59:60) is read as the second after it, so a log with events in both can be refused
+  as out of order.
 - Lengths of time are shown rounded down to the second. A total is rounded once, so it can be more
   than the sum of its printed rows, by under a second for each.

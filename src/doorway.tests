@@ -56,7 +56,6 @@ test "a stray clear is tallied, and doesn't spoil the next crossing" {
   expect doorway.repeated_signals == 1 and doorway.doubts() == [:clean]
 }
 
-// NOTES.md asks whether it should.
 test "a passage whose last line is lost runs on into the next" {
   expect after("IOi" + "IOio").doubts() == [:garbled]
 
