@@ -1,0 +1,116 @@
+// Whole reports of the logs whose counts can't be trusted. All of the times are on one day, in UTC.
+import time
+import ./sensor_log { SensorLog }
+import ./survey { Room }
+
+// O and I break the outer and inner beams, and o and i clear them.
+const enters = "OIoi"
+const leaves = "IOio"
+
+type Line = (Moment, Text)
+
+fn moment(clock: Str) -> Moment { time.parse("2027-01-04T{clock}Z") else panic("not a time") }
+
+fn motion(clock: Str, state: Str) -> List<Line> { [(moment(clock), "motion {state}")] }
+
+fn still(from: Str, until: Str) -> List<Line> { motion(from, "still") + motion(until, "moving") }
+
+fn empty_morning_and_evening() -> List<Line> {
+  still("11:00:00", "12:00:00") + motion("18:00:00", "still") + motion("19:00:00", "still")
+}
+
+// The first person's last signal is at `clock`, and each signal comes `pace` after the one before.
+fn beams(
+  clock: Str,
+  sequence: Str,
+  people: Int = 1,
+  apart: Duration = 10s,
+  pace: Duration = 200ms,
+) -> List<Line> {
+  var lines = List<Line>()
+  for person in 0..people {
+    for index, letter in sequence.bytes {
+      at = moment(clock) + apart * person - pace * (sequence.size - 1 - index)
+      beam = if letter is 'O' | 'o' { "outer" } else { "inner" }
+      lines.push((at, "{beam} {if letter is 'O' | 'I' { "break" } else { "clear" }}"))
+    }
+  }
+
+  lines
+}
+
+fn report_of(capacity: Int, parts: [List<Line>]) -> Text {
+  var log = SensorLog()
+  for (at, signal) in parts.flat_map(lines => lines).sorted_by(line => line.0) {
+    log.add_line("{at} {signal}")
+  }
+
+  room = Room { capacity, min_people: 2, still_for: 20m }
+  write(Survey.of(log, room) else panic("the log has events"), Zone.new_utc())
+}
+
+// Three people stay while 247 others come and go, which makes 500 crossings.
+fn busy_noon() -> List<Line> {
+  beams("12:00:10", enters, 3)
+    + beams("12:01:00", enters, 247, apart: 20s)
+    + beams("12:01:10", leaves, 247, apart: 20s)
+    + beams("13:30:00", leaves, 3)
+}
+
+test "500 crossings are trusted, even with a turnback and a crossing in the empty room" {
+  parts = [
+    empty_morning_and_evening(),
+    beams("11:30:00", enters),
+    busy_noon(),
+    beams("13:40:00", "OIio"),
+  ]
+  expect report_of(3, parts) == """
+    From Mon 2027-01-04 11:00:00 UTC to Mon 2027-01-04 19:00:00 UTC
+    Capacity: 3 people
+    Above capacity: 1 of 1 gathering, for 41m 10s in all. Highest likely peak: 4.
+
+    Gatherings
+    Began                            Lasted  Likely peak  Above capacity  Notes
+    Mon 2027-01-04 12:00:20 UTC  1h 29m 50s            4         41m 10s  overflow between 12:01:00 and 13:23:10
+
+    Corrections
+    When                             Change           The crossing seen then
+    Mon 2027-01-04 11:30:00.000 UTC  removed 1 entry  came while the room was known to be empty
+
+    Sensors
+    The beams saw 251 entries, 250 exits and 1 turnback.
+    The room was known to be empty 2 times.
+
+    """
+}
+
+test "501 crossings make their own stretch's gatherings uncertain" {
+  parts = [
+    empty_morning_and_evening(),
+    busy_noon(),
+    beams("13:40:00", enters, pace: 30ms),
+    still("14:00:00", "15:00:00"),
+    beams("15:00:10", enters, 2),
+    beams("15:10:00", leaves, 2),
+  ]
+  expect report_of(3, parts) == """
+    From Mon 2027-01-04 11:00:00 UTC to Mon 2027-01-04 19:00:00 UTC
+    Capacity: 3 people
+    Above capacity: 0 of 1 gathering, for 0s in all. Highest likely peak: 2.
+    Uncertain, so counted apart: 1 gathering, with 1 above capacity, for 41m 10s in all. Highest likely peak: 4.
+
+    Gatherings
+    Began                            Lasted  Likely peak  Above capacity  Notes
+    Mon 2027-01-04 12:00:20 UTC  1h 29m 50s            4         41m 10s  overflow between 12:01:00 and 13:23:10; uncertain: over 500 crossings between empty times
+    Mon 2027-01-04 15:00:20 UTC      9m 40s            2               -
+
+    Corrections
+    When                             Change           The crossing seen then
+    Mon 2027-01-04 13:40:00.000 UTC  removed 1 entry  too quick for a person
+
+    Sensors
+    The beams saw 253 entries, 252 exits and 0 turnbacks.
+    The room was known to be empty 3 times.
+
+    """
+}
