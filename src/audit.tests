@@ -2,7 +2,7 @@
 // crossings and the printed corrections, and works out every other figure from that.
 import time
 import zone { Zone }
-import ./stories { Telling }
+import ./stories { Sighting, Telling }
 
 pub fn check_report(report: Str, told: Telling, capacity: Int, min_people: Int) {
   [summary, gatherings, corrections, sensors] =
@@ -109,18 +109,25 @@ fn spells_in(told: Telling, counts: [Int], capacity: Int, min_people: Int) -> Li
       length: run[run.size - 1].end - run[0].start,
       peak,
       over: run.filter(step => step.people > capacity),
-      caveat: caveat(run, told.empty_after),
+      caveat: caveat(run, told),
     })
   }
 
   spells
 }
 
-fn caveat(run: [Step], empty_after: [Int]) -> Text? {
-  if not empty_after.any(index => index < run[0].index) { return "not known empty before" }
-  if not empty_after.any(index => index > run[0].index) { return "not known empty after" }
+fn caveat(run: [Step], told: Telling) -> Text? {
+  first =
+    told.empty_after.last_where(index => index < run[0].index) else return "not known empty before"
+  end = told.empty_after.first_where(index => index > run[0].index)
+    else return "not known empty after"
   if run.any(step => step.end - step.start > 1h) { return "no crossing for over an hour" }
+  if stretch(told, first, end).size > 500 { return "over 500 crossings between empty times" }
   none
+}
+
+fn stretch(told: Telling, first: Int, end: Int) -> List<Sighting> {
+  told.sightings[first..end].filter(seen => not seen.is_in_empty_room)
 }
 
 fn Spell.ms_above(self) -> Int { @over.sum(step => (step.end - step.start).ms()) }

@@ -97,6 +97,23 @@ test "the printed corrections explain every row and both totals" (
   })
 }
 
+// A round has eight crossings, so a story's own few decide whether there are over 500.
+type Rounds = Int where 60 <= it <= 63
+
+test "a busy stretch is judged by its own crossings, wherever it comes" (
+  before: Story,
+  rounds: Rounds,
+  after: Story,
+  capacity: Few,
+) with scenarios {
+  round: List<Scene> = [:group(:entry, :walking, 4), :group(:exit, :walking, 4)]
+  story = before + round.repeat(rounds) + after
+  with_tool(() => {
+    _ = audited_report(story, capacity)
+    _ = audited_report(emptied + story + emptied, capacity)
+  })
+}
+
 test "a total is rounded down once, and not for each row" with scenarios {
   brief: List<Scene> = [:group(:entry, :walking, 2), :group(:exit, :walking, 2)]
   with_tool(() => {
