@@ -2,10 +2,6 @@
 
 ## Open questions
 
-- Should a gathering be uncertain if it's far from any known empty time, or if its stretch needed many
-  corrections? Today it isn't, so a busy room's overflow can be overstated with no warning in the
-  report (README.md has figures). Either rule needs a limit from the owner, and could leave a busy
-  room with no trusted gatherings at all.
 - Should a gathering be uncertain if the doorway was blocked during it? Today it isn't.
 - Should many clean crossings overrule the motion sensor? Today they don't, so a congregation that
   keeps still for 20 minutes is removed whole. The alternative is to report it as uncertain.

@@ -31,12 +31,14 @@ test "an overflow is a gathering even if it's smaller than the minimum" {
     == [minutes(1, 2)]
 }
 
+const quiet = Stretch { entries: 250, exits: 250 }
+
 test "a gathering is trusted only between empty rooms, and without a long lull" {
   gathering = Gathering { span: minutes(10, 90), peak: 5, longest_lull: 1h }
   (before, after) = (minutes(0, 9), minutes(91, 99))
-  expect gathering.caveat([before, after]) is none
-  expect gathering.caveat([]) == :not_empty_before
-  expect gathering.caveat([after]) == :not_empty_before
-  expect gathering.caveat([before]) == :not_empty_after
-  expect Gathering { ..gathering, longest_lull: 61m }.caveat([before, after]) == :long_lull
+  expect gathering.caveat([before, after], quiet) is none
+  expect gathering.caveat([], quiet) == :not_empty_before
+  expect gathering.caveat([after], quiet) == :not_empty_before
+  expect gathering.caveat([before], quiet) == :not_empty_after
+  expect Gathering { ..gathering, longest_lull: 61m }.caveat([before, after], quiet) == :long_lull
 }

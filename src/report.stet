@@ -16,8 +16,8 @@ pub fn write(found: Survey, local: Zone) -> Text {
 }
 
 fn summary(found: Survey, local: Zone) -> Text {
-  trusted = found.gatherings.filter(gathering => gathering.caveat(found.empty) is none)
-  uncertain = found.gatherings.filter(gathering => gathering.caveat(found.empty) is not none)
+  trusted = found.gatherings.filter(gathering => found.caveat(gathering) is none)
+  uncertain = found.gatherings.filter(gathering => found.caveat(gathering) is not none)
 
   var text =
     "From {date_and_time(found.period.start, local)} to {date_and_time(found.period.end, local)}\n"
@@ -55,9 +55,7 @@ fn gatherings_table(found: Survey, local: Zone) -> Text {
   for gathering in found.gatherings {
     var notes = List<Text>()
     if gathering.overflow is some(span) { notes.push("overflow {between(span, local)}") }
-    if gathering.caveat(found.empty) is some(caveat) {
-      notes.push("uncertain: {caveat.description}")
-    }
+    if found.caveat(gathering) is some(caveat) { notes.push("uncertain: {caveat.description}") }
 
     rows.push([
       date_and_time(gathering.span.start, local),

@@ -1,9 +1,10 @@
 // Puts the steps together: all that a log shows about the room.
 import ./doorway { Doorway }
-import ./gatherings { Gathering }
+import ./gatherings { Caveat, Gathering }
 import ./head_count { Correction, Level }
 import ./sensor_log { SensorLog }
 import ./stillness { Span, StillFor }
+import ./stretches { Stretch }
 
 pub type People = Int where it >= 1, "must be at least 1"
 pub data Room { capacity: People, min_people: People, still_for: StillFor }
@@ -13,6 +14,7 @@ pub data Survey {
   period: Span,
   doorway: Doorway,
   empty: List<Span>,
+  stretches: List<Stretch>,
   levels: List<Level>,
   corrections: List<Correction>,
   gatherings: List<Gathering>,
@@ -32,6 +34,7 @@ pub fn Survey.of(log: SensorLog, room: Room) -> Survey? {
       and stillness.are_the_empty_times(
         survey.empty, log.events, survey.doorway.crossings, room.still_for,
       )
+      and stretches.are_the_stretches(survey.stretches, survey.doorway.crossings, survey.empty)
       and head_count.run_between_crossings(survey.levels, survey.period, survey.doorway.crossings)
   }
 
@@ -72,5 +75,20 @@ pub fn Survey.of(log: SensorLog, room: Room) -> Survey? {
   levels = head_count.levels(period, door.crossings, empty)
   corrections = head_count.corrections(door.crossings, levels)
   found = gatherings.find(levels, room.capacity, room.min_people)
-  Survey { room, period, doorway: door, empty, levels, corrections, gatherings: found }
+  Survey {
+    room,
+    period,
+    doorway: door,
+    empty,
+    stretches: stretches.find(door.crossings, empty),
+    levels,
+    corrections,
+    gatherings: found,
+  }
+}
+
+// Returns none if the gathering can be trusted.
+pub fn Survey.caveat(self, gathering: Gathering) -> Caveat? {
+  index = @empty.partition_point(span => span.end <= gathering.span.start)
+  gathering.caveat(@empty, @stretches[index])
 }

@@ -3,6 +3,7 @@
 
 The bounds record the accuracy that README.md gives. If they change, change it too.
 """
+import collections
 import datetime
 import itertools
 import os
@@ -21,6 +22,9 @@ BEAMS = {
     1: ["outer break", "inner break", "outer clear", "inner clear"],
     -1: ["inner break", "outer break", "inner clear", "outer clear"],
 }
+SECONDS_IN = {"h": 3600, "m": 60, "s": 1}
+
+Totals = collections.namedtuple("Totals", "gatherings above peak")
 
 
 def visits(rng, hours):
@@ -67,14 +71,29 @@ def stamp(seconds):
     return (START + datetime.timedelta(seconds=seconds)).isoformat(timespec="milliseconds") + "Z"
 
 
-def reported(log, *options):
-    """Returns the report's seconds above capacity and its highest peak."""
-    command = [os.environ["PROGRAM"], "--capacity", str(CAPACITY), *options]
-    report = subprocess.check_output(command, input=log, text=True, env={**os.environ, "TZ": "UTC"})
-    assert "uncertain" not in report.lower(), "README.md says that nothing is marked"
-    total = re.search(r"^Above capacity: .* for (\d+)h (\d+)m (\d+)s.* peak: (\d+)", report, re.M)
-    hours, minutes, seconds, peak = map(int, total.groups())
-    return hours * 3600 + minutes * 60 + seconds, peak
+def run(log, *options, capacity=CAPACITY):
+    command = [os.environ["PROGRAM"], "--capacity", str(capacity), *options]
+    return subprocess.check_output(command, input=log, text=True, env={**os.environ, "TZ": "UTC"})
+
+
+def totals(report, opening):
+    """Returns the figures in the summary's line with this opening, which is left out if they're zero."""
+    line = re.search(f"^{opening}.*", report, re.M)
+    if not line:
+        return Totals(0, 0, 0)
+    figures = re.search(r" ([\d,]+) gathering.* for (.*) in all.* peak: (\d+)", line[0])
+    above = sum(int(part[:-1]) * SECONDS_IN[part[-1]] for part in figures[2].split())
+    return Totals(int(figures[1].replace(",", "")), above, int(figures[3]))
+
+
+def trusted(report):
+    return totals(report, "Above capacity")
+
+
+def reported(report):
+    """Returns the trusted and uncertain totals together."""
+    gatherings, above, peak = zip(trusted(report), totals(report, "Uncertain"))
+    return Totals(sum(gatherings), sum(above), max(peak))
 
 
 def summarize(title, shares):
@@ -85,15 +104,16 @@ def summarize(title, shares):
 
 def check_perfect_counter(hours):
     log, true_above, true_peak = simulate(random.Random(0), hours, share_missed=0)
-    assert reported(log) == (true_above, true_peak)
+    _, above, peak = reported(run(log))
+    assert (above, peak) == (true_above, true_peak)
 
 
 def check_faulty_counter(hours, highest_mean):
     by_default, with_short_stillness = [], []
     for seed in range(TRIALS):
         log, true_above, _ = simulate(random.Random(seed), hours, share_missed=0.03)
-        by_default.append(reported(log)[0] / true_above)
-        with_short_stillness.append(reported(log, "--still-for", "5m")[0] / true_above)
+        by_default.append(reported(run(log)).above / true_above)
+        with_short_stillness.append(reported(run(log, "--still-for", "5m")).above / true_above)
 
     title = "Visitors from {}:00 to {}:00".format(*hours)
     assert 1 <= summarize(title, by_default) <= highest_mean

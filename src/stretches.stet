@@ -1,0 +1,47 @@
+// What the beams saw between one known empty time and the next, before any correction.
+import ./doorway { Crossing, in_time_order }
+import ./stillness { Span, are_apart_and_in_order }
+
+pub data Stretch { entries: Size, exits: Size }
+
+pub fn Stretch.crossings(self) -> Int { @entries + @exits }
+
+// Whether a moment is after `empty[index - 1]` and before `empty[index]`. The first stretch begins
+// with the log, and the last one ends with it.
+pub spec fn is_within(at: Moment, empty: [Span], index: Int) -> Bool {
+  0 <= index <= empty.size
+    and (index == 0 or empty[index - 1].end < at)
+    and (index == empty.size or at < empty[index].start)
+}
+
+pub spec fn are_the_stretches(found: [Stretch], crossings: [Crossing], empty: [Span]) -> Bool {
+  found.size == empty.size + 1 and every index, stretch in found {
+    own = crossings.filter(seen => is_within(seen.at, empty, index))
+    stretch.entries == own.count(seen => seen.direction is :entry)
+      and stretch.exits == own.count(seen => seen.direction is :exit)
+  }
+}
+
+// Returns the stretch before each empty time, and then the one after the last.
+pub fn find(crossings: [Crossing], empty: [Span]) -> List<Stretch> {
+  proved require in_time_order(crossings) and are_apart_and_in_order(empty)
+  claim are_the_stretches(result, crossings, empty)
+
+  List.filled_by(empty.size + 1, index => {
+    own = crossings_within(crossings, empty, index)
+    Stretch {
+      entries: own.count(seen => seen.direction is :entry),
+      exits: own.count(seen => seen.direction is :exit),
+    }
+  })
+}
+
+fn crossings_within(crossings: [Crossing], empty: [Span], index: Int) -> [Crossing] {
+  proved require in_time_order(crossings) and are_apart_and_in_order(empty)
+  require 0 <= index <= empty.size
+  claim result == crossings.filter(seen => is_within(seen.at, empty, index))
+
+  first = crossings.partition_point(seen => index > 0 and seen.at <= empty[index - 1].end)
+  end = crossings.partition_point(seen => index == empty.size or seen.at < empty[index].start)
+  crossings[first..end]
+}
