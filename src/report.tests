@@ -114,3 +114,117 @@ test "501 crossings make their own stretch's gatherings uncertain" {
 
     """
 }
+
+test "a crowd that leaves in one unbroken line is uncertain" {
+  parts = [
+    empty_morning_and_evening(),
+    beams("12:00:10", enters, 5),
+    beams("12:20:00", leaves, pace: 30s),
+  ]
+  expect report_of(4, parts) == """
+    From Mon 2027-01-04 11:00:00 UTC to Mon 2027-01-04 19:00:00 UTC
+    Capacity: 4 people
+    Uncertain, so counted apart: 1 gathering, with 1 above capacity, for 19m 10s in all. Highest likely peak: 5.
+
+    Gatherings
+    Began                         Lasted  Likely peak  Above capacity  Notes
+    Mon 2027-01-04 12:00:20 UTC  19m 40s            5         19m 10s  overflow between 12:00:50 and 12:20:00; uncertain: doorway blocked
+
+    Corrections
+    When                             Change         The crossing seen then
+    Mon 2027-01-04 12:20:00.000 UTC  added 4 exits  slow enough to be several people
+
+    Sensors
+    The beams saw 5 entries, 1 exit and 0 turnbacks.
+    The doorway was blocked for 1m 30s from Mon 2027-01-04 12:18:30 UTC.
+    The room was known to be empty 2 times.
+
+    """
+}
+
+test "a blockage has to last a minute, and come within ten minutes" {
+  parts = [
+    empty_morning_and_evening(),
+    beams("12:02:00", "Oo", pace: 1m),
+    beams("12:11:50", enters, 3),
+    beams("12:30:00", leaves, 3),
+    beams("14:00:00", enters, 3),
+    beams("14:10:00", "Oo", pace: 59s),
+    beams("14:20:00", leaves, 3),
+    beams("14:31:11", "Oo", pace: 1m),
+  ]
+  expect report_of(2, parts) == """
+    From Mon 2027-01-04 11:00:00 UTC to Mon 2027-01-04 19:00:00 UTC
+    Capacity: 2 people
+    Above capacity: 1 of 1 gathering, for 19m 40s in all. Highest likely peak: 3.
+    Uncertain, so counted apart: 1 gathering, with 1 above capacity, for 17m 50s in all. Highest likely peak: 3.
+
+    Gatherings
+    Began                         Lasted  Likely peak  Above capacity  Notes
+    Mon 2027-01-04 12:12:00 UTC  18m 10s            3         17m 50s  overflow between 12:12:10 and 12:30:00; uncertain: doorway blocked
+    Mon 2027-01-04 14:00:10 UTC  20m 00s            3         19m 40s  overflow between 14:00:20 and 14:20:00
+
+    Corrections
+    None.
+
+    Sensors
+    The beams saw 6 entries, 6 exits and 3 turnbacks.
+    The doorway was blocked for 1m 00s from Mon 2027-01-04 12:01:00 UTC.
+    The doorway was blocked for 1m 00s from Mon 2027-01-04 14:30:11 UTC.
+    The room was known to be empty 2 times.
+
+    """
+}
+
+// The gathering lasts from 12:00:20 to 12:20:10.
+fn three_at_noon() -> List<Line> { beams("12:00:10", enters, 3) + beams("12:20:00", leaves, 3) }
+
+test "a beam that never clears is a blockage" {
+  parts = [empty_morning_and_evening(), three_at_noon(), beams("12:30:10", "O")]
+  expect report_of(2, parts) == """
+    From Mon 2027-01-04 11:00:00 UTC to Mon 2027-01-04 19:00:00 UTC
+    Capacity: 2 people
+    Uncertain, so counted apart: 1 gathering, with 1 above capacity, for 19m 30s in all. Highest likely peak: 3.
+
+    Gatherings
+    Began                         Lasted  Likely peak  Above capacity  Notes
+    Mon 2027-01-04 12:00:20 UTC  19m 50s            3         19m 30s  overflow between 12:00:30 and 12:20:00; uncertain: doorway blocked
+
+    Corrections
+    None.
+
+    Sensors
+    The beams saw 3 entries, 3 exits and 0 turnbacks.
+    Nothing is counted after Mon 2027-01-04 12:30:10 UTC: a beam never cleared.
+    The room was known to be empty 2 times.
+
+    """
+}
+
+test "a row gives only its first reason" {
+  parts = [
+    motion("12:00:00", "moving"),
+    three_at_noon(),
+    beams("12:10:00", "Oo", pace: 90s),
+    motion("13:00:00", "still"),
+    motion("14:00:00", "still"),
+  ]
+  expect report_of(2, parts) == """
+    From Mon 2027-01-04 12:00:00 UTC to Mon 2027-01-04 14:00:00 UTC
+    Capacity: 2 people
+    Uncertain, so counted apart: 1 gathering, with 1 above capacity, for 19m 30s in all. Highest likely peak: 3.
+
+    Gatherings
+    Began                         Lasted  Likely peak  Above capacity  Notes
+    Mon 2027-01-04 12:00:20 UTC  19m 50s            3         19m 30s  overflow between 12:00:30 and 12:20:00; uncertain: not known empty before
+
+    Corrections
+    None.
+
+    Sensors
+    The beams saw 3 entries, 3 exits and 1 turnback.
+    The doorway was blocked for 1m 30s from Mon 2027-01-04 12:08:30 UTC.
+    The room was known to be empty 1 time.
+
+    """
+}
