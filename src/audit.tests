@@ -36,10 +36,19 @@ fn check_tally(sensors: Str, told: Telling) {
     repeats => "Lines are missing: a beam repeated its state {repeats.with_noun("time")}.\n"
   }
 
+  var blocked = ""
+  for (start, end) in told.blockages {
+    blocked.add("The doorway was blocked for {in_words((end - start).ms())} from {stamp(start)}.\n")
+  }
+
+  if told.stuck_since is some(since) {
+    blocked.add("Nothing is counted after {stamp(since)}: a beam never cleared.\n")
+  }
+
   expect sensors == """
     Sensors
     The beams saw {entries}, {exits} and {told.turnbacks.with_noun("turnback")}.
-    {lost}The room was {empties}.
+    {lost}{blocked}The room was {empties}.
 
     """
 }
@@ -122,8 +131,15 @@ fn caveat(run: [Step], told: Telling) -> Text? {
   end = told.empty_after.first_where(index => index > run[0].index)
     else return "not known empty after"
   if run.any(step => step.end - step.start > 1h) { return "no crossing for over an hour" }
+  if is_near_blockage(told, run[0].start, run[run.size - 1].end) { return "doorway blocked" }
   if stretch(told, first, end).size > 500 { return "over 500 crossings between empty times" }
   none
+}
+
+fn is_near_blockage(told: Telling, start: Moment, end: Moment) -> Bool {
+  var blockages = copy told.blockages
+  if told.stuck_since is some(since) { blockages.push((since, told.now)) }
+  blockages.any(((began, ended)) => max(start, began) - min(end, ended) <= 10m)
 }
 
 fn stretch(told: Telling, first: Int, end: Int) -> List<Sighting> {

@@ -1,7 +1,7 @@
 // These tests run the real main on a simulated machine.
 import server/scenarios { CommandResult, run_command }
 import ./audit
-import ./stories { Few, Scene, Story }
+import ./stories { Few, Obstacle, Scene, Story, Way }
 
 // Two people come in together after a first, a fourth looks in and backs out, and three leave.
 // Later something trips the beams of the empty room.
@@ -74,8 +74,13 @@ test "the whole report, from a file or standard input" with scenarios {
 }
 
 // Returns the story's report, once every figure in it has been checked.
-fn audited_report(story: [Scene], capacity: Int, min_people: Int = 2) -> Text {
-  told = stories.tell(story)
+fn audited_report(
+  story: [Scene],
+  capacity: Int,
+  min_people: Int = 2,
+  ends_stuck: Bool = false,
+) -> Text {
+  told = stories.tell(story, ends_stuck)
   ran = run_command("--capacity {capacity} --min-people {min_people}", input: told.log)
   expect ran.exit_code == 0 and ran.stderr.is_empty()
   audit.check_report(ran.stdout, told, capacity, min_people)
@@ -94,6 +99,7 @@ test "the printed corrections explain every row and both totals" (
 
     // Few stories have both trusted and uncertain gatherings by chance.
     _ = audited_report(story + emptied + story + emptied + story, capacity, min_people)
+    _ = audited_report(emptied + story, capacity, min_people, ends_stuck: true)
   })
 }
 
@@ -111,6 +117,22 @@ test "a busy stretch is judged by its own crossings, wherever it comes" (
   with_tool(() => {
     _ = audited_report(story, capacity)
     _ = audited_report(emptied + story + emptied, capacity)
+  })
+}
+
+type Minutes = Int where 9 <= it <= 11
+
+test "a blockage is judged by its distance from each gathering" (
+  story: Story,
+  way: Way,
+  obstacle: Obstacle,
+  minutes: Minutes,
+) with scenarios {
+  pair: List<Scene> = [:group(:entry, :walking, 2), :group(:exit, :walking, 2)]
+  pause = [Scene.minutes_pass(1)].repeat(minutes)
+  around = emptied + pair + pause + [:obstacle(way, obstacle)] + pause + story
+  with_tool(() => {
+    _ = audited_report(around + pair + pause, capacity: 1, min_people: 1, ends_stuck: true)
   })
 }
 

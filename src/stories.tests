@@ -16,11 +16,15 @@ pub table Gait | sequence: Str | gap: Duration | description: Str {
   garbled      | "NFFnf"       | 210ms         | "beam signals missing or simultaneous"
 }
 
+// Something stays in the beams for just under a minute, or for a minute or more.
+pub type Obstacle = dawdler | suitcase | unbroken_line
+
 pub type Few = Int where 1 <= it <= 4
 
 pub type Scene =
   | group(Way, Gait, Few)
   | turnback(Way)
+  | obstacle(Way, Obstacle)
   | minutes_pass(Few)
   | hour_passes
   | empty_room(false_alarm: Way?)
@@ -35,32 +39,57 @@ pub data Telling {
   sightings: List<Sighting> = [],
   turnbacks: Int = 0,
   empty_after: List<Int> = [],  // How many sightings came before each empty room.
+  blockages: List<(Moment, Moment)> = [],  // The start and end of each one that ended.
+  stuck_since: Moment? = none,
 }
 
-pub fn tell(story: [Scene]) -> Telling {
+// If it `ends_stuck`, a beam then breaks for good, and the room is left empty.
+pub fn tell(story: [Scene], ends_stuck: Bool) -> Telling {
   var told = Telling {}
   told.write("motion moving", after: 0s)
-  for scene in story {
-    match scene {
-      :group(way, gait, people) => for _ in 0..people { told.cross(way, gait) }
-      :turnback(way) => {
-        told.trip_beams(way, "NFnNfn", 210ms)
-        told.turnbacks += 1
-      }
-      :minutes_pass(minutes) => told.now += 1m * minutes
-      :hour_passes => told.now += 1h
-      :empty_room(false_alarm) => {
-        told.empty_after.push(told.sightings.size)
-        told.write("motion still", after: 1s)
-        told.now += 10m
-        if false_alarm is some(way) { told.cross(way, :walking, is_in_empty_room: true) }
-        told.write("motion moving", after: 10m)
-      }
-    }
+  for scene in story { told.play(scene) }
+  if ends_stuck {
+    told.write("outer break", after: 0s)
+    told.stuck_since = told.now
+    told.play(:empty_room(none))
   }
 
   told.write("motion moving", after: 1s)
   told
+}
+
+fn Telling.play(edit self, scene: Scene) {
+  match scene {
+    :group(way, gait, people) => for _ in 0..people { @cross(way, gait) }
+    :turnback(way) => {
+      @trip_beams(way, "NFnNfn", 210ms)
+      @turnbacks += 1
+    }
+    :obstacle(way, obstacle) => @obstruct(way, obstacle)
+    :minutes_pass(minutes) => @now += 1m * minutes
+    :hour_passes => @now += 1h
+    :empty_room(false_alarm) => {
+      @empty_after.push(@sightings.size)
+      @write("motion still", after: 1s)
+      @now += 10m
+      if false_alarm is some(way) { @cross(way, :walking, is_in_empty_room: true) }
+      @write("motion moving", after: 10m)
+    }
+  }
+}
+
+fn Telling.obstruct(edit self, way: Way, obstacle: Obstacle) {
+  began = @now
+  @trip_beams(way, "N", 0s)
+  if obstacle is :unbroken_line {
+    @trip_beams(way, "Fnf", 30s)
+    @sightings.push(Sighting { at: @now, way, gait: :slow, is_in_empty_room: false })
+  } else {
+    @trip_beams(way, "n", if obstacle is :dawdler { 1m - 1ms } else { 1m })
+    @turnbacks += 1
+  }
+
+  if @now - began >= 1m { @blockages.push((began, @now)) }
 }
 
 fn Telling.cross(edit self, way: Way, gait: Gait, is_in_empty_room: Bool = false) {
