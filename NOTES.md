@@ -2,7 +2,6 @@
 
 ## Open questions
 
-- Should a gathering be uncertain if the doorway was blocked during it? Today it isn't.
 - Should many clean crossings overrule the motion sensor? Today they don't, so a congregation that
   keeps still for 20 minutes is removed whole. The alternative is to report it as uncertain.
 
@@ -44,6 +43,8 @@
   add up, so both are kept, and a full room is over capacity between them.
 - The report points out beams that repeated their state, a doorway that was blocked for a minute or
   more, and a beam that never cleared.
+- A blockage counts against a gathering even if it was a turnback, or if the room was known to be
+  empty between them. A beam that never cleared counts even if it broke in the log's last minute.
 - A log with no events, a line that can't be read or a time out of order is refused whole.
 - A leap second (23:59:60) is read as the second after it, so a log with events in both can be refused
   as out of order.

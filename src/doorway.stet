@@ -36,6 +36,14 @@ const shortest_blockage = 1m
 
 pub data Blockage { began: Moment, length: Duration }
 
+pub fn Blockage.ended(self) -> Moment { @began + @length }
+
+pub spec fn follow_in_turn(blockages: [Blockage]) -> Bool {
+  every i, blockage in blockages {
+    blockage.length >= 0s and every j in 0..i { blockages[j].ended() <= blockage.began }
+  }
+}
+
 // A clean crossing breaks each beam once and clears it once.
 const clean_changes = 4
 
@@ -151,6 +159,19 @@ pub fn Doorway.of(log: SensorLog) -> Doorway {
 
 // Returns none unless the log ends with something in the beams.
 pub fn Doorway.blocked_since(self) -> Moment? { @passage?.began }
+
+// Both moments are included. A passage that never ends is a blockage, however late it began.
+pub fn Doorway.is_blocked_between(self, start: Moment, end: Moment) -> Bool {
+  claim if follow_in_turn(@blockages) {
+    result
+      == ((@blocked_since() is some(since) and since <= end)
+        or any blockage in @blockages { blockage.began <= end and start <= blockage.ended() })
+  }
+
+  if @blocked_since() is some(since) and since <= end { return true }
+  next = @blockages.partition_point(blockage => blockage.ended() < start)
+  @blockages.get(next) is some(blockage) and blockage.began <= end
+}
 
 fn Doorway.observe(edit self, event: Event) {
   // Nothing is counted until both beams are clear, and then only if the last to clear wasn't the

@@ -1,4 +1,5 @@
 // Groups the head count into gatherings, and says how far each one can be trusted.
+import ./doorway { Doorway }
 import ./head_count { Level }
 import ./stillness { Span }
 import ./stretches { Stretch }
@@ -152,27 +153,36 @@ pub table Caveat   | description: Str {
   not_empty_before | "not known empty before"
   not_empty_after  | "not known empty after"
   long_lull        | "no crossing for over an hour"
+  blocked_doorway  | "doorway blocked"
   busy_stretch     | "over 500 crossings between empty times"
 }
 
 // If the counter loses power, a crowd seems to stay until it's back.
 const longest_likely_lull = 1h
 
+// A blockage this close to a gathering may have hidden its people as they came or left.
+const blockage_reach = 10m
+
 // Missed crossings pile up until the room is next empty, even if they cancel out by then.
 const most_trusted_crossings = 500
 
 // Returns the first reason that applies. `stretch` is the one that the gathering is in.
-pub fn Gathering.caveat(self, empty: [Span], stretch: Stretch) -> Caveat? {
+pub fn Gathering.caveat(self, empty: [Span], door: Doorway, stretch: Stretch) -> Caveat? {
   claim if stillness.are_apart_and_in_order(empty) {
     (result is none)
       == (empty.any(span => span.end <= @span.start)
         and empty.any(span => @span.end <= span.start)
         and @longest_lull <= 1h
+        and not door.is_blocked_between(@span.start - 10m, @span.end + 10m)
         and stretch.entries + stretch.exits <= 500)
   }
 
   if not (empty.first() is some(first) and first.end <= @span.start) { return :not_empty_before }
   if not (empty.last() is some(last) and @span.end <= last.start) { return :not_empty_after }
   if @longest_lull > longest_likely_lull { return :long_lull }
+  if door.is_blocked_between(@span.start - blockage_reach, @span.end + blockage_reach) {
+    return :blocked_doorway
+  }
+
   if stretch.crossings() > most_trusted_crossings { :busy_stretch } else { none }
 }

@@ -38,7 +38,7 @@ pub data Telling {
   now: Moment = Moment.epoch(),
   sightings: List<Sighting> = [],
   turnbacks: Int = 0,
-  empty_after: List<Int> = [],  // How many sightings came before each empty room.
+  empty_after: List<Int> = [],             // How many sightings came before each empty room.
   blockages: List<(Moment, Moment)> = [],  // The start and end of each one that ended.
   stuck_since: Moment? = none,
 }

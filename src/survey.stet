@@ -90,5 +90,5 @@ pub fn Survey.of(log: SensorLog, room: Room) -> Survey? {
 // Returns none if the gathering can be trusted.
 pub fn Survey.caveat(self, gathering: Gathering) -> Caveat? {
   index = @empty.partition_point(span => span.end <= gathering.span.start)
-  gathering.caveat(@empty, @stretches[index])
+  gathering.caveat(@empty, @doorway, @stretches[index])
 }

@@ -57,11 +57,12 @@ fn survey_of(story: Story, turnback: Turnback? = none) -> Survey {
     else panic("the log has an event")
 }
 
-test "turnbacks change nothing but their own tally" (story: Story, turnback: Turnback) {
+test "turnbacks change no count but their own" (story: Story, turnback: Turnback) {
   (plain, visited) = (survey_of(story), survey_of(story, turnback))
   expect visited.doorway.turnbacks == story.size
   expect visited.empty == plain.empty and visited.levels == plain.levels
   expect visited.corrections == plain.corrections and visited.gatherings == plain.gatherings
+  expect visited.stretches == plain.stretches
 }
 
 test "a reader can rebuild the head count from the crossings and the list" (story: Story) {
