@@ -17,7 +17,7 @@ pub fn check_report(report: Str, told: Telling, capacity: Int, min_people: Int) 
     == [
       "From {stamp(Moment.epoch())} to {stamp(told.now)}",
       "Capacity: {capacity.with_noun("person", "people")}",
-    ] + total_lines(spells)
+    ] + total_lines(spells) + keeping_still_lines(told)
 
   check_tally(sensors, told)
 }
@@ -179,6 +179,22 @@ fn total_lines(spells: [Spell]) -> List<Text> {
 
     above = in_words(group.sum(spell => spell.ms_above()))
     lines.push("{opening}, for {above} in all. Highest likely peak: {peak}.")
+  }
+
+  lines
+}
+
+fn keeping_still_lines(told: Telling) -> List<Text> {
+  edges = [0] + told.empty_after + [told.sightings.size]
+  var lines = List<Text>()
+  for index, since in told.still_since {
+    before = stretch(told, edges[index], edges[index + 1])
+    onward = edges[index + 2..].map(end => stretch(told, edges[index + 1], end))
+    after = onward.first_where(sightings => not sightings.is_empty()) else continue
+    people = min(before.sum(seen => seen.way.sign), -after.sum(seen => seen.way.sign))
+    if people >= 5 {
+      lines.push("Counted as empty from {stamp(since + 30s)}, but {people} people may have been keeping still.")
+    }
   }
 
   lines

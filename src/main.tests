@@ -136,6 +136,26 @@ test "a blockage is judged by its distance from each gathering" (
   })
 }
 
+type Crowd = Int where 3 <= it <= 9
+type Aside = List<Scene> where it.size <= 2
+type Prayer { arrive: Crowd, meanwhile: Aside, leave: Crowd, afterward: Aside }
+type Prayers = List<Prayer> where it.size <= 4
+
+test "everyone who may have kept still is pointed out, and nobody else" (prayers: Prayers)
+    with scenarios {
+  story = prayers.flat_map(
+    prayer => [Scene.group(:entry, :walking, 1)].repeat(prayer.arrive)
+      + emptied
+      + prayer.meanwhile
+      + [Scene.group(:exit, :walking, 1)].repeat(prayer.leave)
+      + prayer.afterward
+  )
+  with_tool(() => {
+    _ = audited_report(story, capacity: 4)
+    _ = audited_report(emptied + story + emptied, capacity: 4)
+  })
+}
+
 test "a total is rounded down once, and not for each row" with scenarios {
   brief: List<Scene> = [:group(:entry, :walking, 2), :group(:exit, :walking, 2)]
   with_tool(() => {

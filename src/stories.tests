@@ -39,6 +39,7 @@ pub data Telling {
   sightings: List<Sighting> = [],
   turnbacks: Int = 0,
   empty_after: List<Int> = [],             // How many sightings came before each empty room.
+  still_since: List<Moment> = [],  // When each empty room's stillness began.
   blockages: List<(Moment, Moment)> = [],  // The start and end of each one that ended.
   stuck_since: Moment? = none,
 }
@@ -71,6 +72,7 @@ fn Telling.play(edit self, scene: Scene) {
     :empty_room(false_alarm) => {
       @empty_after.push(@sightings.size)
       @write("motion still", after: 1s)
+      @still_since.push(@now)
       @now += 10m
       if false_alarm is some(way) { @cross(way, :walking, is_in_empty_room: true) }
       @write("motion moving", after: 10m)
