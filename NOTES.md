@@ -2,8 +2,7 @@
 
 ## Open questions
 
-- Should many clean crossings overrule the motion sensor? Today they don't, so a congregation that
-  keeps still for 20 minutes is removed whole. The alternative is to report it as uncertain.
+None.
 
 ## Rules that must always hold
 
@@ -14,6 +13,8 @@
 4. Every added or removed crossing is listed.
 5. No more is corrected than has to be, and the most doubtful crossings are corrected first.
 6. The time above capacity is just the time when the head count was above it. A full room isn't over.
+7. A gathering is trusted exactly when none of README.md's five reasons applies.
+8. A warning changes no head count or correction, and no gathering's times or peak.
 
 ## Other rules
 
@@ -45,7 +46,9 @@
   more, and a beam that never cleared.
 - A blockage counts against a gathering even if it was a turnback, or if the room was known to be
   empty between them. A beam that never cleared counts even if it broke in the log's last minute.
-- A log with no events, a line that can't be read or a time out of order is refused whole.
+- A turnback, or a crossing during a known empty time, doesn't keep two empty times apart in the
+  warning about keeping still. The tally under Sensors still counts each of them.
+, a line that can't be read or a time out of order is refused whole.
 - A leap second (23:59:60) is read as the second after it, so a log with events in both can be refused
   as out of order.
 - Lengths of time are shown rounded down to the second. A total is rounded once, so it can be more

@@ -17,7 +17,9 @@ pub fn check_report(report: Str, told: Telling, capacity: Int, min_people: Int) 
     == [
       "From {stamp(Moment.epoch())} to {stamp(told.now)}",
       "Capacity: {capacity.with_noun("person", "people")}",
-    ] + total_lines(spells) + keeping_still_lines(told)
+    ]
+      + total_lines(spells)
+      + keeping_still_lines(told)
 
   check_tally(sensors, told)
 }
@@ -193,7 +195,9 @@ fn keeping_still_lines(told: Telling) -> List<Text> {
     after = onward.first_where(sightings => not sightings.is_empty()) else continue
     people = min(before.sum(seen => seen.way.sign), -after.sum(seen => seen.way.sign))
     if people >= 5 {
-      lines.push("Counted as empty from {stamp(since + 30s)}, but {people} people may have been keeping still.")
+      lines.push(
+        "Counted as empty from {stamp(since + 30s)}, but {people} people may have been keeping still."
+      )
     }
   }
 

@@ -156,6 +156,22 @@ test "everyone who may have kept still is pointed out, and nobody else" (prayers
   })
 }
 
+test "those who may have kept still end the summary, in time order and in its zone" with scenarios {
+  (arrive, leave) = (Scene.group(:entry, :walking, 3), Scene.group(:exit, :walking, 3))
+  stillness: List<Scene> = [:empty_room(:exit), :turnback(:entry), :empty_room(:entry)]
+  prayer = [arrive, arrive] + stillness + [leave, leave]
+  log = stories.tell(prayer + emptied + prayer + emptied + [arrive], ends_stuck: false).log
+  with_tool(() => {
+    expect run_command("TZ=JST-9 --capacity 9", input: log).stdout.contains("""
+      Highest likely peak: 3.
+      Counted as empty from Thu 1970-01-01 09:00:36 JST, but 6 people may have been keeping still.
+      Counted as empty from Thu 1970-01-01 10:00:52 JST, but 6 people may have been keeping still.
+
+      Gatherings
+      """)
+  })
+}
+
 test "a total is rounded down once, and not for each row" with scenarios {
   brief: List<Scene> = [:group(:entry, :walking, 2), :group(:exit, :walking, 2)]
   with_tool(() => {

@@ -32,6 +32,11 @@ fn summary(found: Survey, local: Zone) -> Text {
     text.add("with {overflows(uncertain)} above capacity, {figures}\n")
   }
 
+  for crowd in found.still_crowds {
+    text.add("Counted as empty from {date_and_time(crowd.since, local)}, ")
+    text.add("but {crowd.people.with_noun("person", "people")} may have been keeping still.\n")
+  }
+
   text
 }
 

@@ -39,7 +39,7 @@ pub data Telling {
   sightings: List<Sighting> = [],
   turnbacks: Int = 0,
   empty_after: List<Int> = [],             // How many sightings came before each empty room.
-  still_since: List<Moment> = [],  // When each empty room's stillness began.
+  still_since: List<Moment> = [],          // When each empty room's stillness began.
   blockages: List<(Moment, Moment)> = [],  // The start and end of each one that ended.
   stuck_since: Moment? = none,
 }

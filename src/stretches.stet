@@ -6,6 +6,8 @@ pub data Stretch { entries: Size, exits: Size }
 
 pub fn Stretch.crossings(self) -> Int { @entries + @exits }
 
+fn Stretch.surplus(self) -> Int { @entries - @exits }
+
 // Whether a moment is after `empty[index - 1]` and before `empty[index]`. The first stretch begins
 // with the log, and the last one ends with it.
 pub spec fn is_within(at: Moment, empty: [Span], index: Int) -> Bool {
@@ -44,4 +46,29 @@ fn crossings_within(crossings: [Crossing], empty: [Span], index: Int) -> [Crossi
   first = crossings.partition_point(seen => index > 0 and seen.at <= empty[index - 1].end)
   end = crossings.partition_point(seen => index == empty.size or seen.at < empty[index].start)
   crossings[first..end]
+}
+
+// People who came in before a known empty time and left after it, so they may have been there.
+pub data StillCrowd { since: Moment, people: Int }
+
+// A smaller difference is taken for drift.
+const smallest_still_crowd = 5
+
+pub fn still_crowds(found: [Stretch], empty: [Span]) -> List<StillCrowd> {
+  require found.size == empty.size + 1
+
+  var crowds = List<StillCrowd>()
+  var before = 0  // The latest stretch with a crossing. The empty times since then count as one.
+  for after in 1..found.size {
+    if found[after].crossings() == 0 { continue }
+
+    people = min(found[before].surplus(), -found[after].surplus())
+    if people >= smallest_still_crowd {
+      crowds.push(StillCrowd { since: empty[before].start, people })
+    }
+
+    before = after
+  }
+
+  crowds
 }

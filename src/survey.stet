@@ -4,7 +4,7 @@ import ./gatherings { Caveat, Gathering }
 import ./head_count { Correction, Level }
 import ./sensor_log { SensorLog }
 import ./stillness { Span, StillFor }
-import ./stretches { Stretch }
+import ./stretches { StillCrowd, Stretch }
 
 pub type People = Int where it >= 1, "must be at least 1"
 pub data Room { capacity: People, min_people: People, still_for: StillFor }
@@ -18,6 +18,7 @@ pub data Survey {
   levels: List<Level>,
   corrections: List<Correction>,
   gatherings: List<Gathering>,
+  still_crowds: List<StillCrowd>,
 }
 
 // Returns none if the log has no events.
@@ -72,6 +73,7 @@ pub fn Survey.of(log: SensorLog, room: Room) -> Survey? {
   period = Span { start: (try log.events.first()).at, end: (try log.events.last()).at }
   door = Doorway.of(log)
   empty = stillness.known_empty(log, door.crossings, room.still_for)
+  tallies = stretches.find(door.crossings, empty)
   levels = head_count.levels(period, door.crossings, empty)
   corrections = head_count.corrections(door.crossings, levels)
   found = gatherings.find(levels, room.capacity, room.min_people)
@@ -80,10 +82,11 @@ pub fn Survey.of(log: SensorLog, room: Room) -> Survey? {
     period,
     doorway: door,
     empty,
-    stretches: stretches.find(door.crossings, empty),
+    stretches: tallies,
     levels,
     corrections,
     gatherings: found,
+    still_crowds: stretches.still_crowds(tallies, empty),
   }
 }
 
