@@ -118,6 +118,23 @@ pub spec fn are_the_crossings(crossings: [Crossing], events: [Event]) -> Bool {
   crossings.map(crossing => (crossing.at, crossing.direction)) == crossings_in(events)
 }
 
+// When the passage under way began, or none if both beams are clear.
+pub spec fn opening_time(events: [Event]) -> Moment? {
+  if is_left_clear(events) { return none }
+  opening_time(events[..events.size - 1]) else events[events.size - 1].at
+}
+
+// Each passage that ended after a minute or more.
+pub spec fn blockages_in(events: [Event]) -> [Blockage] {
+  last = events.last() else return []
+  earlier = events[..events.size - 1]
+  if is_left_clear(events) and opening_time(earlier) is some(began) and last.at - began >= 1m {
+    blockages_in(earlier) + [Blockage { began, length: last.at - began }]
+  } else {
+    blockages_in(earlier)
+  }
+}
+
 // Someone steps into a clear doorway, does anything at all in the beams, and backs out. The log
 // then shows the same crossings as if they had never come.
 pub proof fn turnback_adds_nothing(before: [Event], visit: [Event], after: [Event], side: Beam) {
@@ -136,6 +153,8 @@ pub fn Doorway.of(log: SensorLog) -> Doorway {
   claim in_time_order(result.crossings)
   claim are_the_crossings(result.crossings, log.events)
   claim (result.blocked_since() is none) == is_left_clear(log.events)
+  claim result.blocked_since() == opening_time(log.events)
+  claim result.blockages == blockages_in(log.events) and follow_in_turn(result.blockages)
 
   var doorway = Doorway {}
   for index, event in log.events {
@@ -149,6 +168,17 @@ pub fn Doorway.of(log: SensorLog) -> Doorway {
 
     invariant every crossing in doorway.crossings {
       index > 0 and crossing.at <= log.events[index - 1].at
+    }
+
+    invariant doorway.blocked_since() == opening_time(log.events[..index])
+    invariant doorway.blockages == blockages_in(log.events[..index])
+    invariant follow_in_turn(doorway.blockages)
+    invariant every blockage in doorway.blockages {
+      index > 0 and blockage.ended() <= (doorway.blocked_since() else log.events[index - 1].at)
+    }
+
+    invariant if doorway.blocked_since() is some(since) {
+      index > 0 and since <= log.events[index - 1].at
     }
 
     doorway.observe(event)
@@ -196,6 +226,15 @@ fn Doorway.observe(edit self, event: Event) {
       event.signal == :broken(passage.from)
     }
   }
+
+  // A passage is timed from its first break to its last clear.
+  claim if @passage is some(passage) { passage.began == ((old @passage)?.began else event.at) }
+  claim @blockages
+    == if old @passage is some(passage) and @passage is none and event.at - passage.began >= 1m {
+      old @blockages + [Blockage { began: passage.began, length: event.at - passage.began }]
+    } else {
+      old @blockages
+    }
 
   // Each beam is in the state that it last reported.
   claim @is_outer_broken
