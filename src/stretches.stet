@@ -24,6 +24,41 @@ pub spec fn are_the_stretches(found: [Stretch], crossings: [Crossing], empty: [S
   }
 }
 
+// How many crossings are on the same side of every empty time as `at` is.
+pub spec fn crossings_around(at: Moment, crossings: [Crossing], empty: [Span]) -> Int {
+  crossings.count(seen => are_in_one_stretch(at, seen.at, empty))
+}
+
+spec fn are_in_one_stretch(at: Moment, other: Moment, empty: [Span]) -> Bool {
+  every span in empty {
+    if span.end <= at { span.end < other } else { other < span.start }
+  }
+}
+
+pub proof fn counts_its_own(
+  found: [Stretch],
+  crossings: [Crossing],
+  empty: [Span],
+  at: Moment,
+  index: Int,
+) {
+  require are_apart_and_in_order(empty) and are_the_stretches(found, crossings, empty)
+  require 0 <= index <= empty.size and every i, span in empty { (i < index) == (span.end <= at) }
+  claim found[index].entries + found[index].exits == crossings_around(at, crossings, empty)
+
+  prove every seen in crossings {
+    are_in_one_stretch(at, seen.at, empty) == is_within(seen.at, empty, index)
+  }
+
+  own = crossings.filter(seen => is_within(seen.at, empty, index))
+  prove found[index].entries + found[index].exits == own.size
+  count_same(
+    crossings,
+    seen => are_in_one_stretch(at, seen.at, empty),
+    seen => is_within(seen.at, empty, index),
+  )
+}
+
 // Returns the stretch before each empty time, and then the one after the last.
 pub fn find(crossings: [Crossing], empty: [Span]) -> List<Stretch> {
   proved require in_time_order(crossings) and are_apart_and_in_order(empty)

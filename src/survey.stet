@@ -31,6 +31,8 @@ pub fn Survey.of(log: SensorLog, room: Room) -> Survey? {
       and survey.period.start == log.events[0].at
       and survey.period.end == log.events[log.events.size - 1].at
       and doorway.are_the_crossings(survey.doorway.crossings, log.events)
+      and survey.doorway.blockages == doorway.blockages_in(log.events)
+      and survey.doorway.blocked_since() == doorway.opening_time(log.events)
       and stillness.are_apart_and_in_order(survey.empty)
       and stillness.are_the_empty_times(
         survey.empty, log.events, survey.doorway.crossings, room.still_for,
@@ -70,6 +72,13 @@ pub fn Survey.of(log: SensorLog, room: Room) -> Survey? {
         == gatherings.micros_over(survey.levels, room.capacity)
   }
 
+  // A gathering is trusted exactly when none of the five reasons applies, or else gives the first.
+  claim if result is some(survey) {
+    every gathering in survey.gatherings {
+      survey.caveat(gathering) == survey.first_reason(gathering)
+    }
+  }
+
   period = Span { start: (try log.events.first()).at, end: (try log.events.last()).at }
   door = Doorway.of(log)
   empty = stillness.known_empty(log, door.crossings, room.still_for)
@@ -90,8 +99,38 @@ pub fn Survey.of(log: SensorLog, room: Room) -> Survey? {
   }
 }
 
+// The limits are spelled out here, so that a slip in a constant can't change them too.
+spec fn Survey.first_reason(self, gathering: Gathering) -> Caveat? {
+  Span { start, end } = gathering.span
+  if not @empty.any(span => span.end <= start) { return :not_empty_before }
+  if not @empty.any(span => end <= span.start) { return :not_empty_after }
+  if gathering.longest_lull > 1h { return :long_lull }
+  if @doorway.blocked_since() is some(since) and since - end <= 10m { return :blocked_doorway }
+  if @doorway.blockages.any(near => near.began - end <= 10m and start - near.ended() <= 10m) {
+    return :blocked_doorway
+  }
+
+  if stretches.crossings_around(start, @doorway.crossings, @empty) > 500 { return :busy_stretch }
+  none
+}
+
+spec fn Survey.is_consistent(self) -> Bool {
+  stillness.are_apart_and_in_order(@empty)
+    and doorway.follow_in_turn(@doorway.blockages)
+    and stretches.are_the_stretches(@stretches, @doorway.crossings, @empty)
+}
+
 // Returns none if the gathering can be trusted.
 pub fn Survey.caveat(self, gathering: Gathering) -> Caveat? {
+  claim if @is_consistent() { result == @first_reason(gathering) }
+
   index = @empty.partition_point(span => span.end <= gathering.span.start)
+  prove if @is_consistent() {
+    @stretches[index].crossings()
+      == stretches.crossings_around(gathering.span.start, @doorway.crossings, @empty)
+  } by {
+    stretches.counts_its_own(@stretches, @doorway.crossings, @empty, gathering.span.start, index)
+  }
+
   gathering.caveat(@empty, @doorway, @stretches[index])
 }
