@@ -79,6 +79,11 @@ pub fn Survey.of(log: SensorLog, room: Room) -> Survey? {
     }
   }
 
+  // Each crowd that may have kept still is pointed out, and no other is.
+  claim if result is some(survey) {
+    stretches.are_the_still_crowds(survey.still_crowds, survey.stretches, survey.empty)
+  }
+
   period = Span { start: (try log.events.first()).at, end: (try log.events.last()).at }
   door = Doorway.of(log)
   empty = stillness.known_empty(log, door.crossings, room.still_for)
