@@ -135,6 +135,13 @@ pub spec fn blockages_in(events: [Event]) -> [Blockage] {
   }
 }
 
+// Whether something was in the beams all the way from one event to another, a minute or more later.
+pub spec fn is_obstructed(events: [Event], first: Int, last: Int) -> Bool {
+  0 <= first < last < events.size
+    and events[last].at - events[first].at >= 1m
+    and every k in first + 1..=last { not is_left_clear(events[..k]) }
+}
+
 // Someone steps into a clear doorway, does anything at all in the beams, and backs out. The log
 // then shows the same crossings as if they had never come.
 pub proof fn turnback_adds_nothing(before: [Event], visit: [Event], after: [Event], side: Beam) {
@@ -155,6 +162,13 @@ pub fn Doorway.of(log: SensorLog) -> Doorway {
   claim (result.blocked_since() is none) == is_left_clear(log.events)
   claim result.blocked_since() == opening_time(log.events)
   claim result.blockages == blockages_in(log.events) and follow_in_turn(result.blockages)
+
+  // No minute in which crossings could be hidden goes unnoticed.
+  claim every first, began in log.events {
+    every last, ended in log.events {
+      if is_obstructed(log.events, first, last) { result.is_blocked_throughout(began.at, ended.at) }
+    }
+  }
 
   var doorway = Doorway {}
   for index, event in log.events {
@@ -181,6 +195,20 @@ pub fn Doorway.of(log: SensorLog) -> Doorway {
       index > 0 and since <= log.events[index - 1].at
     }
 
+    invariant every first in 0..index {
+      if every k in first + 1..=index { not is_left_clear(log.events[..k]) } {
+        doorway.blocked_since() is some(since) and since <= log.events[first].at
+      }
+    }
+
+    invariant every first, began in log.events {
+      every last in 0..index {
+        if is_obstructed(log.events, first, last) {
+          doorway.is_blocked_throughout(began.at, log.events[last].at)
+        }
+      }
+    }
+
     doorway.observe(event)
   }
 
@@ -189,6 +217,11 @@ pub fn Doorway.of(log: SensorLog) -> Doorway {
 
 // Returns none unless the log ends with something in the beams.
 pub fn Doorway.blocked_since(self) -> Moment? { @passage?.began }
+
+pub spec fn Doorway.is_blocked_throughout(self, start: Moment, end: Moment) -> Bool {
+  (@blocked_since() is some(since) and since <= start)
+    or any blockage in @blockages { blockage.began <= start and end <= blockage.ended() }
+}
 
 // Both moments are included. A passage that never ends is a blockage, however late it began.
 pub fn Doorway.is_blocked_between(self, start: Moment, end: Moment) -> Bool {

@@ -2,6 +2,8 @@
 import ./doorway { Crossing, in_time_order }
 import ./stillness { Span, are_apart_and_in_order }
 
+part proofs/stretches
+
 pub data Stretch { entries: Size, exits: Size }
 
 pub fn Stretch.crossings(self) -> Int { @entries + @exits }
@@ -33,30 +35,6 @@ spec fn are_in_one_stretch(at: Moment, other: Moment, empty: [Span]) -> Bool {
   every span in empty {
     if span.end <= at { span.end < other } else { other < span.start }
   }
-}
-
-pub proof fn counts_its_own(
-  found: [Stretch],
-  crossings: [Crossing],
-  empty: [Span],
-  at: Moment,
-  index: Int,
-) {
-  require are_apart_and_in_order(empty) and are_the_stretches(found, crossings, empty)
-  require 0 <= index <= empty.size and every i, span in empty { (i < index) == (span.end <= at) }
-  claim found[index].entries + found[index].exits == crossings_around(at, crossings, empty)
-
-  prove every seen in crossings {
-    are_in_one_stretch(at, seen.at, empty) == is_within(seen.at, empty, index)
-  }
-
-  own = crossings.filter(seen => is_within(seen.at, empty, index))
-  prove found[index].entries + found[index].exits == own.size
-  count_same(
-    crossings,
-    seen => are_in_one_stretch(at, seen.at, empty),
-    seen => is_within(seen.at, empty, index),
-  )
 }
 
 // Returns the stretch before each empty time, and then the one after the last.
@@ -122,6 +100,43 @@ pub spec fn are_the_still_crowds(crowds: [StillCrowd], found: [Stretch], empty: 
         }
       }
   }
+}
+
+// A warning never has more people than the beams saw enter before it and leave after it.
+pub proof fn no_crowd_is_made_up(
+  crowds: [StillCrowd],
+  found: [Stretch],
+  crossings: [Crossing],
+  empty: [Span],
+) {
+  require are_apart_and_in_order(empty) and are_the_stretches(found, crossings, empty)
+  require are_the_still_crowds(crowds, found, empty)
+  claim every crowd in crowds {
+    crowd.people <= entries_before(crowd.since, crossings)
+      and crowd.people <= exits_after(crowd.since, crossings)
+  }
+
+  prove every before, span in empty {
+    found[before].entries <= entries_before(span.start, crossings)
+  } by {
+    part_of_the_log(crossings, empty, before, span.start)
+  }
+
+  prove every before, span in empty {
+    every after in before + 1..found.size {
+      found[after].exits <= exits_after(span.start, crossings)
+    }
+  } by {
+    part_of_the_log(crossings, empty, after, span.start)
+  }
+}
+
+spec fn entries_before(at: Moment, crossings: [Crossing]) -> Int {
+  crossings.count(seen => seen.direction is :entry and seen.at < at)
+}
+
+spec fn exits_after(at: Moment, crossings: [Crossing]) -> Int {
+  crossings.count(seen => seen.direction is :exit and at < seen.at)
 }
 
 pub fn still_crowds(found: [Stretch], empty: [Span]) -> List<StillCrowd> {

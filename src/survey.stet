@@ -79,6 +79,21 @@ pub fn Survey.of(log: SensorLog, room: Room) -> Survey? {
     }
   }
 
+  // Nothing is offered as evidence if the beams couldn't see for a minute that overlaps it.
+  claim if result is some(survey) {
+    every gathering in survey.gatherings {
+      every first, began in log.events {
+        every last, ended in log.events {
+          if doorway.is_obstructed(log.events, first, last)
+              and began.at <= gathering.span.end
+              and gathering.span.start <= ended.at {
+            survey.caveat(gathering) is not none
+          }
+        }
+      }
+    }
+  }
+
   // Each crowd that may have kept still is pointed out, and no other is.
   claim if result is some(survey) {
     stretches.are_the_still_crowds(survey.still_crowds, survey.stretches, survey.empty)
