@@ -83,6 +83,16 @@ def reported_peaks(report):
     return peaks
 
 
+def totals(report):
+    """Returns the number of gatherings and their seconds above capacity: trusted, then uncertain."""
+    lines = re.findall(r" ([\d,]+) gathering.* for (.*) in all", report)
+    return [(int(number.replace(",", "")), seconds_in(length)) for number, length in lines]
+
+
+def seconds_in(length):
+    return sum(int(part[:-1]) * {"h": 3600, "m": 60, "s": 1}[part[-1]] for part in length.split())
+
+
 def compare(report, title, prayers):
     """Returns the share of peaks that are within one person, and of the overflow that's reported."""
     peaks = reported_peaks(report)
@@ -93,8 +103,7 @@ def compare(report, title, prayers):
         for arrivals, departures in prayers.values()
         if len(arrivals) > CAPACITY
     )
-    total = re.search(r"^Above capacity: .* for (\d+)h (\d+)m", report, re.M)
-    share = (int(total[1]) * 3600 + int(total[2]) * 60) / true_above
+    share = sum(above for _, above in totals(report)) / true_above
     print(f"{title}: {close:.1%} of peaks are within one, and {share:.1%} of the overflow is reported")
     return close, share
 
@@ -112,6 +121,11 @@ def main():
     close, share = compare(report, "Without the misses that cancel", detectable)
     assert close >= 0.85
     assert 0.9 <= share <= 1.05
+
+    for title, trusted, uncertain in zip(["gatherings", "reported overflow"], *totals(report)):
+        share = trusted / (trusted + uncertain)
+        print(f"Trusted: {share:.1%} of the {title}")
+        assert share >= 0.99
 
 
 if __name__ == "__main__":
