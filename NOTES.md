@@ -35,6 +35,7 @@ None.
   stillness's first 30 s doesn't do this.
 - If a `moving` is lost and `still` wasn't repeated before the next crossing, that empty time is lost
   too, so one prayer's drift can reach the next.
+- Someone asleep for a whole `--still-for` is taken for an empty room.
 - A last stillness is only known to last until the log's last line.
 - A log starts with the fewest people inside that explain it, and may end with people inside.
   Neither is a correction.

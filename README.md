@@ -62,36 +62,68 @@ In this one, somebody walks into an empty room:
 `outer` is the beam nearer the corridor. The two have to be close enough for one person to block
 both at once. `still` marks when motion stopped, and may be repeated to show that it goes on.
 
-## Reading the result
+## The warnings
 
-The figures are estimates, and **can be too low or too high**.
+A *stretch* is the time between two neighboring known empty times, or between one and the log's start
+or end. Its crossings are the entries and exits that the beams saw then, before correction.
+
+A gathering is *uncertain*, and is totaled apart, if one of these five reasons applies. Its row gives
+only the first. Any other gathering is *trusted*.
+
+| The note | When it's given | What you can do |
+|-|-|-|
+| `not known empty before` | The log has no known empty time before the gathering. | Use a log that starts earlier, such as the night before. |
+| `not known empty after` | It has none after the gathering. | Run it again once the room has been empty. |
+| `no crossing for over an hour` | The counter may have been off during the gathering. | Check that it had power. |
+| `doorway blocked` | A blockage overlaps the gathering, or is ten minutes or less from its start or end. A blockage is a minute or more without both beams clear, or a beam that never clears. | Find its time under Sensors. Keep luggage out of the doorway, ask people to leave gaps, and have the beams checked if nothing was there. |
+| `over 500 crossings between empty times` | The gathering's stretch has more than 500 crossings, even if they add up. A busy room may have no trusted gatherings. | If people don't keep still for long, try a shorter `--still-for`, such as `5m`, which finds more empty times. Otherwise count a few prayers by hand. |
+
+The summary may also end with lines like this one, which make no gathering uncertain:
+
+    Counted as empty from Mon 2027-01-04 12:05:30 UTC, but 15 people may have been keeping still.
+
+At least five more people came in than left in the stretch before that empty time, and at least five
+more left than came in during the stretch after it. The line gives the smaller difference, and takes
+empty times with no crossing between them as one. The motion sensor still wins, so a gathering may be
+missing from the figures. If there was a prayer then, run it again with a `--still-for` that's longer
+than people kept still, such as `30m`. In a busy room, missed crossings alone can cause this line.
+
+## Limits and accuracy
+
+The figures are estimates, and **can be too low or too high**, even when they're trusted.
 
 - They run low if the room empties between prayers. A missed entry and a missed exit cancel out, and
   leave nothing to correct.
 - They run high in a busy room that's seldom still for 20 minutes. Someone whose exit was missed can
-  stay in the count for hours, through several prayers. **The report doesn't mark this as uncertain.**
-  The sign is its last line: be wary if the room was known to be empty only once or twice a day.
-- A gathering can shrink or vanish if everyone keeps still for 20 minutes, or if they leave in an
-  unbroken line or while a beam is blocked. The sign is a run of removed entries that "looked clean".
+  stay in the count for hours, through several prayers.
+- **A trusted peak can still be a few people too high.** With 150 daytime visitors and the capacity at
+  the true peak, 7 of 20 runs still show a false overflow, by up to two people.
+- A lost `clear` can join two passages, which are then read as one, and as a blockage if they span a
+  minute. A lost `moving` can hide an empty time.
+- A gathering can shrink or vanish with no warning if fewer than five people keep still for 20 minutes,
+  or if people leave in an unbroken line that takes under a minute. The sign is a run of removed
+  entries that "looked clean".
 - An overflow by one person may be no more than a swinging bag or a lost line of the log.
 
-This is how much of the true time above capacity was reported, in simulations with five prayers a
-day. It hasn't been tried at a real door.
+These are the results of simulations with five prayers a day. It hasn't been tried at a real door.
 
-| The simulated room | By default | With `--still-for 5m` |
-|-|-|-|
-| Empty between all prayers, with pairs, swinging bags and misses | 85% | not measured |
-| 300 lone visitors a day from 05:00 to 23:00, and 3% of crossings missed | 113% (108% to 117%) | 102% (98% to 105%) |
-| The same, with visitors around the clock | 153% (116% to 401%) | 100% (99% to 104%) |
+| The simulated room | `--still-for` | True time above capacity that's reported | Gatherings that are trusted | Reported time above capacity that's trusted | Runs with a trusted false overflow |
+|-|-|-|-|-|-|
+| Empty between all prayers, with pairs, swinging bags and misses | `20m` | 85% | 99% | 99% | not measured |
+| 150 lone visitors a day from 05:00 to 23:00, and 3% of crossings missed | `20m` | 104% (103% to 107%) | 100% | 100% | 7 of 20, by up to 2 people |
+| | `5m` | 99% (98% to 102%) | 100% | 100% | 1 of 20, by 1 |
+| The same, with 300 visitors | `20m` | 113% (108% to 117%) | 4% (0% to 13%) | 2% (0% to 8%) | none |
+| | `5m` | 102% (98% to 105%) | 98% (92% to 100%) | 97% (91% to 100%) | 6 of 20, by up to 3 |
+| The same, with 300 visitors around the clock | `20m` | 153% (116% to 401%) | 19% (8% to 30%) | 7% (2% to 12%) | none |
+| | `5m` | 100% (99% to 104%) | 100% | 100% | 6 of 20, by 1 |
+
+The reported time is the trusted and uncertain totals together. For the last column, the capacity is
+set to each run's true peak.
 
 The first row is one year (test/year.py), in which 71% of peaks are within one person. Leaving the
 misses that cancel out of the truth gives 95% of the time and 97% of peaks. The other rows are the
 mean and range of 20 runs of four weeks (test/busy.py). Everyone in them keeps moving, so a shorter
-`--still-for` costs nothing there. In a real room it may take people who pray quietly for an empty room.
-
-A gathering is *uncertain*, and is totaled apart, unless the room was known to be empty at some time
-before it and some time after, however long that was. So is one with no crossing for over an hour,
-since the counter may have been off.
+`--still-for` loses nobody there. In a real room it may take people who pray quietly for an empty room.
 
 ## What's proved, and what's tested
 
@@ -112,7 +144,11 @@ they're printed (start at `Survey.of` in src/survey.stet):
 - Each unbroken spell with enough people is one gathering. Its peak is the highest head count within
   it, and its time above capacity is its own. Those times add up to exactly the time that the head
   count was above capacity.
-- A gathering is uncertain in just the cases given above.
+- The blockages are just the passages of a minute or more, and one that never ends.
+- A gathering is trusted exactly when none of the five reasons above applies, and otherwise has the
+  first that does. None is trusted if it overlaps a minute in which the beams were never both clear.
+- People are said to have perhaps kept still in just the cases above, once each and in time order, with
+  that time and number. It's never more people than the beams saw enter before and leave after.
 
 The proofs don't say that the head count is the true one, or that the command always finishes
 without a crash. Indexes and overflow are checked at run time. They take the log as it's written, so
@@ -120,10 +156,11 @@ a turnback can still change the count if one of its lines is lost, or two are lo
 
 Only tested:
 
-- Reading the log and the options, judging each crossing's doubt, and the tallies of turnbacks,
-  repeated signals and blockages.
+- Reading the log and the options, judging each crossing's doubt, and the tallies of turnbacks and
+  repeated signals.
 - That the corrections fall on the most doubtful crossings, by comparison with a slow search.
 - Printing the report, and adding up its two totals. A test runs the command on generated stories,
   rebuilds the head count from the printed corrections, and checks each row and both totals against it.
+  It works out every warning from the story too.
 - Accuracy, as in the table above. With a perfect counter, the busy room's time above capacity and
   highest peak are exact.
