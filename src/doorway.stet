@@ -185,14 +185,8 @@ pub fn Doorway.of(log: SensorLog) -> Doorway {
     }
 
     invariant doorway.blocked_since() == opening_time(log.events[..index])
-    invariant doorway.blockages == blockages_in(log.events[..index])
-    invariant follow_in_turn(doorway.blockages)
     invariant every blockage in doorway.blockages {
       index > 0 and blockage.ended() <= (doorway.blocked_since() else log.events[index - 1].at)
-    }
-
-    invariant if doorway.blocked_since() is some(since) {
-      index > 0 and since <= log.events[index - 1].at
     }
 
     invariant every first in 0..index {

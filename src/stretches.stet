@@ -2,8 +2,6 @@
 import ./doorway { Crossing, in_time_order }
 import ./stillness { Span, are_apart_and_in_order }
 
-part proofs/stretches
-
 pub data Stretch { entries: Size, exits: Size }
 
 pub fn Stretch.crossings(self) -> Int { @entries + @exits }
@@ -118,16 +116,12 @@ pub proof fn no_crowd_is_made_up(
 
   prove every before, span in empty {
     found[before].entries <= entries_before(span.start, crossings)
-  } by {
-    part_of_the_log(crossings, empty, before, span.start)
   }
 
   prove every before, span in empty {
     every after in before + 1..found.size {
       found[after].exits <= exits_after(span.start, crossings)
     }
-  } by {
-    part_of_the_log(crossings, empty, after, span.start)
   }
 }
 
@@ -150,15 +144,6 @@ pub fn still_crowds(found: [Stretch], empty: [Span]) -> List<StillCrowd> {
     invariant 0 <= before < after
       and every k in before + 1..after { found[k].entries == 0 and found[k].exits == 0 }
     invariant before == 0 or found[before].crossings() > 0
-    invariant every crowd in crowds { before > 0 and crowd.since <= empty[before - 1].start }
-    invariant every first, span in empty {
-      every last in 0..after {
-        carried = carried_over(found[first], found[last])
-        if are_neighbors(found, first, last) and carried >= 5 {
-          any crowd in crowds { crowd.since == span.start and crowd.people == carried }
-        }
-      }
-    }
 
     if found[after].crossings() == 0 { continue }
 

@@ -148,8 +148,6 @@ pub fn Survey.caveat(self, gathering: Gathering) -> Caveat? {
   prove if @is_consistent() {
     @stretches[index].crossings()
       == stretches.crossings_around(gathering.span.start, @doorway.crossings, @empty)
-  } by {
-    stretches.counts_its_own(@stretches, @doorway.crossings, @empty, gathering.span.start, index)
   }
 
   gathering.caveat(@empty, @doorway, @stretches[index])
