@@ -101,8 +101,8 @@ The figures are estimates, and **can be too low or too high**, even when they're
 - A lost `clear` can join two passages, which are then read as one, and as a blockage if they span a
   minute. A lost `moving` can hide an empty time.
 - A gathering can shrink or vanish with no warning if fewer than five people keep still for 20 minutes,
-  or if people leave in an unbroken line that takes under a minute. The sign is a run of removed
-  entries that "looked clean".
+  if a latecomer arrives between two such stillnesses of any crowd, or if people leave in an unbroken
+  line that takes under a minute. The sign is a run of removed entries that "looked clean".
 - An overflow by one person may be no more than a swinging bag or a lost line of the log.
 
 These are the results of simulations with five prayers a day. It hasn't been tried at a real door.
