@@ -49,7 +49,7 @@ None.
   empty between them. A beam that never cleared counts even if it broke in the log's last minute.
 - A turnback, or a crossing during a known empty time, doesn't keep two empty times apart in the
   warning about keeping still. The tally under Sensors still counts each of them.
-, a line that can't be read or a time out of order is refused whole.
+- A log with no events, a line that can't be read or a time out of order is refused whole.
 - A leap second (23:59:60) is read as the second after it, so a log with events in both can be refused
   as out of order.
 - Lengths of time are shown rounded down to the second. A total is rounded once, so it can be more
