@@ -15,6 +15,10 @@ None.
 6. The time above capacity is just the time when the head count was above it. A full room isn't over.
 7. A gathering is trusted exactly when none of README.md's five reasons applies.
 8. A warning changes no head count or correction, and no gathering's times or peak.
+9. Before rounding, the overview's weekdays, its hours with `Others`, and its row for today's capacity
+   each add up to exactly the summary's time above capacity, trusted and uncertain apart.
+10. A larger room never shows more overflow, and the needed size is the smallest that will do.
+11. The rest of the report is the same with or without `--overview`.
 
 ## Other rules
 
@@ -54,3 +58,13 @@ None.
   as out of order.
 - Lengths of time are shown rounded down to the second. A total is rounded once, so it can be more
   than the sum of its printed rows, by under a second for each.
+- The overview splits an overflow where the hour changes on the zone's clock. An hour that the clocks
+  repeat has both spells' time, on one day, and so does a date. One that they skip isn't covered.
+- In the overview, every span includes its start but not its end, so a log that ends at midnight
+  doesn't cover the next day. A head count that lasts no time counts for no day or hour, though as a
+  gathering's peak it still counts in `Gatherings above` and for the largest room size.
+- The worst hours are ranked by trusted time, then by uncertain time, both before rounding, and then
+  from Monday 00:00 on.
+- A larger room keeps today's gatherings, each as trusted or uncertain as it is now.
+- The overview's counts of days and gatherings take commas, and its sizes and peaks don't. The lines
+  below Room sizes say `1,200 people`, as the summary does.
