@@ -1,52 +1,14 @@
 // Whole reports of the logs whose counts can't be trusted. All of the times are on one day, in UTC.
-import time
-import ./sensor_log { SensorLog }
+import ./log_lines { Line, beams, enters, leaves, log_of, motion, still }
 import ./survey { Room }
-
-// O and I break the outer and inner beams, and o and i clear them.
-const enters = "OIoi"
-const leaves = "IOio"
-
-type Line = (Moment, Text)
-
-fn moment(clock: Str) -> Moment { time.parse("2027-01-04T{clock}Z") else panic("not a time") }
-
-fn motion(clock: Str, state: Str) -> List<Line> { [(moment(clock), "motion {state}")] }
-
-fn still(from: Str, until: Str) -> List<Line> { motion(from, "still") + motion(until, "moving") }
 
 fn empty_morning_and_evening() -> List<Line> {
   still("11:00:00", "12:00:00") + motion("18:00:00", "still") + motion("19:00:00", "still")
 }
 
-// The first person's last signal is at `clock`, and each signal comes `pace` after the one before.
-fn beams(
-  clock: Str,
-  sequence: Str,
-  people: Int = 1,
-  apart: Duration = 10s,
-  pace: Duration = 200ms,
-) -> List<Line> {
-  var lines = List<Line>()
-  for person in 0..people {
-    for index, letter in sequence.bytes {
-      at = moment(clock) + apart * person - pace * (sequence.size - 1 - index)
-      beam = if letter is 'O' | 'o' { "outer" } else { "inner" }
-      lines.push((at, "{beam} {if letter is 'O' | 'I' { "break" } else { "clear" }}"))
-    }
-  }
-
-  lines
-}
-
 fn report_of(capacity: Int, parts: [List<Line>]) -> Text {
-  var log = SensorLog()
-  for (at, signal) in parts.flat_map(lines => lines).sorted_by(line => line.0) {
-    log.add_line("{at} {signal}")
-  }
-
   room = Room { capacity, min_people: 2, still_for: 20m }
-  write(Survey.of(log, room) else panic("the log has events"), Zone.new_utc())
+  write(Survey.of(log_of(parts), room) else panic("the log has events"), Zone.new_utc())
 }
 
 // Three people stay while 247 others come and go, which makes 500 crossings.
