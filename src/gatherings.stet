@@ -9,6 +9,7 @@ pub data Gathering {
   peak: Int,
   micros_above: Int = 0,  // The time above capacity. Sums of Durations are clamped, not exact.
   overflow: Span? = none,  // From the first moment above capacity to the last.
+  levels_above: List<Level> = [],  // Each head count above capacity.
   longest_lull: Duration = 0s,  // The longest time with no crossing.
 }
 
@@ -143,6 +144,7 @@ fn Gathering.include(edit self, level: Level, capacity: Int) {
   @peak = max(@peak, level.people)
   @longest_lull = max(@longest_lull, level.span.length())
   if level.people > capacity {
+    @levels_above.push(level)
     @micros_above += level.span.length().micros()
     @overflow = Span { start: @overflow?.start else level.span.start, end: level.span.end }
   }

@@ -26,6 +26,7 @@ test "a dip between overflows isn't time above capacity" {
   found = find(each_minute([2, 4, 3, 5, 4, 2]), capacity: 3, min_people: 2)
   expect found.size == 1 and found[0].overflow == minutes(1, 5)
   expect found[0].micros_above * 1us == 3m
+  expect found[0].levels_above.map(level => level.people) == [4, 5, 4]
 }
 
 test "an overflow is a gathering even if it's smaller than the minimum" {

@@ -36,6 +36,11 @@ pub fn beams(
   lines
 }
 
+// Moves the lines to another day of January.
+pub fn on(day: Int, lines: [Line]) -> List<Line> {
+  lines.map(((at, signal)) => (at + 24h * (day - 4), signal))
+}
+
 pub fn log_of(parts: [List<Line>]) -> SensorLog {
   var log = SensorLog()
   for (at, signal) in parts.flat_map(lines => lines).sorted_by(line => line.0) {

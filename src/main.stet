@@ -1,4 +1,4 @@
-// roomfull --capacity N [LOG]
+// roomfull --capacity N [--overview] [LOG]
 import cli
 import io
 import system
@@ -16,6 +16,7 @@ data Options {
   capacity: People,           // how many people the room holds
   min_people: People = 2,     // how many people make a gathering
   still_for: StillFor = 20m,  // how long a stillness shows that the room is empty
+  overview: Bool,             // also show when the room overflows, and how large it should be
 }
 
 Options is cli.Cli { log as "LOG" }
@@ -57,7 +58,7 @@ fn run(options: Options) {
 
   found = Survey.of(read_log(options.log), room)
     else fail Failure { exit_code: bad_log, message: "the log has no events" }
-  io.with_stdout(print => print(report.write(found, local))) catch e {
+  io.with_stdout(print => print(report.write(found, local, options.overview))) catch e {
     fail Failure { exit_code: output_lost, message: "the report is incomplete: {e}" }
   }
 }

@@ -73,6 +73,21 @@ test "the whole report, from a file or standard input" with scenarios {
   })
 }
 
+test "the overview comes after the summary, and goes by the report's zone" with scenarios {
+  with_tool(() => {
+    expect run_command("TZ=AAA-11:50 --capacity 2 --overview noon.txt").stdout.contains("""
+      Highest likely peak: 3.
+
+      Days of the week
+      Day  Overflow days  Likely peak  Above capacity  Uncertain
+      Fri         1 of 1            3          8m 00s          -
+      Sat         1 of 1            3          4m 30s          -
+
+      Gatherings
+      """)
+  })
+}
+
 // Returns the story's report, once every figure in it has been checked.
 fn audited_report(
   story: [Scene],

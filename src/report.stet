@@ -3,21 +3,27 @@ import unicode
 import zone { Zone }
 import ./gatherings { Gathering }
 import ./head_count { Correction }
+import ./overview { Overview }
 import ./stillness { Span }
 import ./survey { Survey }
+import ./week { Row, Tally }
 
-pub fn write(found: Survey, local: Zone) -> Text {
-  [
-    summary(found, local),
-    "Gatherings\n{gatherings_table(found, local)}",
-    "Corrections\n{corrections_table(found, local)}",
-    "Sensors\n{sensor_tally(found, local)}",
-  ].join("\n")
+pub fn write(found: Survey, local: Zone, with_overview: Bool = false) -> Text {
+  var sections: List<Text> = [summary(found, local)]
+  if with_overview {
+    tables = Overview.of(found, local)
+    sections.push("Days of the week\n{days_table(tables.days)}")
+  }
+
+  sections.push("Gatherings\n{gatherings_table(found, local)}")
+  sections.push("Corrections\n{corrections_table(found, local)}")
+  sections.push("Sensors\n{sensor_tally(found, local)}")
+  sections.join("\n")
 }
 
 fn summary(found: Survey, local: Zone) -> Text {
-  trusted = found.gatherings.filter(gathering => found.caveat(gathering) is none)
-  uncertain = found.gatherings.filter(gathering => found.caveat(gathering) is not none)
+  trusted = found.trusted()
+  uncertain = found.uncertain()
 
   var text =
     "From {date_and_time(found.period.start, local)} to {date_and_time(found.period.end, local)}\n"
@@ -51,6 +57,39 @@ fn totals(group: [Gathering]) -> Text? {
   peak = try group.map(gathering => gathering.peak).max()
   above = length(group.sum(gathering => gathering.micros_above) * 1us)
   "for {above} in all. Highest likely peak: {peak}."
+}
+
+const weekdays: [Str; 7] = ["Mon", "Tue", "Wed", "Thu", "Fri", "Sat", "Sun"]
+
+fn days_table(days: [Row]) -> Text {
+  week_table("Day", days.map(row => week_cells(weekdays[row.place], row)))
+}
+
+fn week_table(heading: Str, rows: List<List<Text>>) -> Text {
+  if rows.is_empty() { return "None.\n" }
+
+  header: List<Text> = [heading, "Overflow days", "Likely peak", "Above capacity", "Uncertain"]
+  unicode.format_table([header] + rows, [:left, :right, :right, :right, :right])
+}
+
+fn week_cells(label: Str, row: Row) -> List<Text> {
+  [
+    label,
+    out_of(row.overflow_days, row.covered_days),
+    likely_peak(row.trusted),
+    time_above(row.trusted.micros),
+    time_above(row.uncertain.micros),
+  ]
+}
+
+fn out_of(part: Int, whole: Int) -> Text { "{part.with_commas()} of {whole.with_commas()}" }
+
+fn likely_peak(tally: Tally) -> Text {
+  if tally.micros == 0 { "-" } else { "{tally.peak}" }
+}
+
+fn time_above(micros: Int) -> Text {
+  if micros == 0 { "-" } else { length(micros * 1us) }
 }
 
 fn gatherings_table(found: Survey, local: Zone) -> Text {

@@ -152,3 +152,11 @@ pub fn Survey.caveat(self, gathering: Gathering) -> Caveat? {
 
   gathering.caveat(@empty, @doorway, @stretches[index])
 }
+
+pub fn Survey.trusted(self) -> List<Gathering> {
+  @gatherings.filter(gathering => @caveat(gathering) is none)
+}
+
+pub fn Survey.uncertain(self) -> List<Gathering> {
+  @gatherings.filter(gathering => @caveat(gathering) is not none)
+}

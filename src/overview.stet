@@ -1,0 +1,12 @@
+// Shows when the room overflows, and how large it should be.
+import zone { Zone }
+import ./overflows { Overflows }
+import ./survey { Survey }
+import ./week
+
+pub data Overview { days: List<week.Row> }
+
+pub fn Overview.of(found: Survey, local: Zone) -> Overview {
+  over = Overflows.of(found, local)
+  Overview { days: week.days(over) }
+}

@@ -1,0 +1,49 @@
+// Totals the time above capacity for each day of the week.
+import ./overflows { Overflow, Overflows }
+import ./wall_clock { Unit }
+
+// Some time above capacity, and its highest head count. That's zero if there's no time.
+pub data Tally { micros: Int = 0, peak: Int = 0 }
+
+pub data Row {
+  place: Int,  // In the week.
+  overflow_days: Int,
+  covered_days: Int,
+  trusted: Tally,
+  uncertain: Tally,
+}
+
+// Returns a row for each weekday that the log covers, from Monday on.
+pub fn days(over: Overflows) -> List<Row> { rows(over, :day).filter(row => row.covered_days > 0) }
+
+fn rows(over: Overflows, unit: Unit) -> List<Row> {
+  overflow_days = wall_clock.dates_by_place(over.trusted.map(overflow => overflow.span), unit)
+  covered_days = wall_clock.dates_by_place(over.covered, unit)
+  trusted = tallies(over.trusted, unit)
+  uncertain = tallies(over.uncertain, unit)
+  List.filled_by(unit.per_week, place => Row {
+    place,
+    overflow_days: overflow_days[place],
+    covered_days: covered_days[place],
+    trusted: trusted[place],
+    uncertain: uncertain[place],
+  })
+}
+
+// Splits each overflow where the day or hour changes, and returns a tally for each in the week.
+fn tallies(group: [Overflow], unit: Unit) -> List<Tally> {
+  var found = List.filled(unit.per_week, Tally {})
+  for overflow in group {
+    span = overflow.span
+    for number in span.first(unit)..span.last(unit) + 1 {
+      found[unit.place_in_week(number)].add(span.micros_in(unit, number), overflow.people)
+    }
+  }
+
+  found
+}
+
+fn Tally.add(edit self, micros: Int, peak: Int) {
+  @micros += micros
+  @peak = max(@peak, peak)
+}
