@@ -83,6 +83,11 @@ test "the overview comes after the summary, and goes by the report's zone" with 
       Fri         1 of 1            3          8m 00s          -
       Sat         1 of 1            3          4m 30s          -
 
+      Worst hours
+      Hour       Overflow days  Likely peak  Above capacity  Uncertain
+      Fri 23:00         1 of 1            3          8m 00s          -
+      Sat 00:00         1 of 1            3          4m 30s          -
+
       Gatherings
       """)
   })

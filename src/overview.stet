@@ -4,9 +4,9 @@ import ./overflows { Overflows }
 import ./survey { Survey }
 import ./week
 
-pub data Overview { days: List<week.Row> }
+pub data Overview { days: List<week.Row>, hours: week.Hours }
 
 pub fn Overview.of(found: Survey, local: Zone) -> Overview {
   over = Overflows.of(found, local)
-  Overview { days: week.days(over) }
+  Overview { days: week.days(over), hours: week.hours(over) }
 }

@@ -27,6 +27,43 @@ fn prayer(from: Str, until: Str, people: Int) -> List<Line> {
 
 fn midnight(day: Int) -> List<Line> { on(day, motion("00:00:00", "still")) }
 
+test "an overflow is split where the hour changes, and the day after the last midnight isn't covered" {
+  parts = [
+    midnight(4),
+    prayer("12:50:00", "13:05:00", 7),
+    on(5, prayer("12:50:00", "13:05:00", 3)),
+    midnight(6),
+  ]
+  expect report_of(3, parts) == """
+    From Mon 2027-01-04 00:00:00 UTC to Wed 2027-01-06 00:00:00 UTC
+    Capacity: 3 people
+    Above capacity: 1 of 2 gatherings, for 15m 00s in all. Highest likely peak: 7.
+
+    Days of the week
+    Day  Overflow days  Likely peak  Above capacity  Uncertain
+    Mon         1 of 1            7         15m 00s          -
+    Tue         0 of 1            -               -          -
+
+    Worst hours
+    Hour       Overflow days  Likely peak  Above capacity  Uncertain
+    Mon 12:00         1 of 1            7          9m 30s          -
+    Mon 13:00         1 of 1            7          5m 30s          -
+
+    Gatherings
+    Began                         Lasted  Likely peak  Above capacity  Notes
+    Mon 2027-01-04 12:50:10 UTC  15m 40s            7         15m 00s  overflow between 12:50:30 and 13:05:30
+    Tue 2027-01-05 12:50:10 UTC  15m 00s            3               -
+
+    Corrections
+    None.
+
+    Sensors
+    The beams saw 10 entries, 10 exits and 0 turnbacks.
+    The room was known to be empty 3 times.
+
+    """
+}
+
 test "an overflow that passes midnight counts on both days" {
   parts = [
     motion("09:00:00", "still"),
@@ -49,6 +86,12 @@ test "an overflow that passes midnight counts on both days" {
     Sat         0 of 1            -               -          -
     Sun         1 of 1            4         19m 40s          -
 
+    Worst hours
+    Hour       Overflow days  Likely peak  Above capacity  Uncertain
+    Mon 00:00         1 of 1            4      1h 00m 00s          -
+    Sun 23:00         1 of 1            4         19m 40s          -
+    Mon 12:00         1 of 2            3          9m 40s          -
+
     Gatherings
     Began                            Lasted  Likely peak  Above capacity  Notes
     Mon 2027-01-04 12:00:10 UTC     10m 00s            3          9m 40s  overflow between 12:00:20 and 12:10:00
@@ -60,6 +103,72 @@ test "an overflow that passes midnight counts on both days" {
     Sensors
     The beams saw 7 entries, 7 exits and 0 turnbacks.
     The room was known to be empty 3 times.
+
+    """
+}
+
+test "ten hours are ranked, and the rest are joined" {
+  daily = prayer("06:00:00", "06:10:00", 2)
+    + prayer("12:00:00", "12:10:00", 2)
+    + prayer("18:00:00", "18:10:00", 2)
+  parts = [
+    midnight(9),
+    on(9, daily + prayer("20:00:00", "20:20:00", 2)),
+    on(10, daily + prayer("18:45:00", "18:50:00", 2) + beams("18:48:00", "Oo", pace: 1m)),
+    on(11, daily + prayer("09:00:00", "09:05:00", 3)),
+    on(11, prayer("21:00:00", "21:30:00", 4) + beams("21:10:00", "Oo", pace: 1m)),
+    midnight(12),
+  ]
+  expect report_of(1, parts) == """
+    From Sat 2027-01-09 00:00:00 UTC to Tue 2027-01-12 00:00:00 UTC
+    Capacity: 1 person
+    Above capacity: 11 of 11 gatherings, for 1h 53m 20s in all. Highest likely peak: 3.
+    Uncertain, so counted apart: 2 gatherings, with 2 above capacity, for 35m 00s in all. Highest likely peak: 4.
+
+    Days of the week
+    Day  Overflow days  Likely peak  Above capacity  Uncertain
+    Mon         1 of 1            3         34m 30s    30m 10s
+    Sat         1 of 1            2         49m 20s          -
+    Sun         1 of 1            2         29m 30s     4m 50s
+
+    Worst hours
+    Hour       Overflow days  Likely peak  Above capacity  Uncertain
+    Sat 20:00         1 of 1            2         19m 50s          -
+    Sun 18:00         1 of 1            2          9m 50s     4m 50s
+    Mon 06:00         1 of 1            2          9m 50s          -
+    Mon 12:00         1 of 1            2          9m 50s          -
+    Mon 18:00         1 of 1            2          9m 50s          -
+    Sat 06:00         1 of 1            2          9m 50s          -
+    Sat 12:00         1 of 1            2          9m 50s          -
+    Sat 18:00         1 of 1            2          9m 50s          -
+    Sun 06:00         1 of 1            2          9m 50s          -
+    Sun 12:00         1 of 1            2          9m 50s          -
+    Others                              3          5m 00s    30m 10s
+
+    Gatherings
+    Began                         Lasted  Likely peak  Above capacity  Notes
+    Sat 2027-01-09 06:00:10 UTC   9m 50s            2          9m 50s  overflow between 06:00:10 and 06:10:00
+    Sat 2027-01-09 12:00:10 UTC   9m 50s            2          9m 50s  overflow between 12:00:10 and 12:10:00
+    Sat 2027-01-09 18:00:10 UTC   9m 50s            2          9m 50s  overflow between 18:00:10 and 18:10:00
+    Sat 2027-01-09 20:00:10 UTC  19m 50s            2         19m 50s  overflow between 20:00:10 and 20:20:00
+    Sun 2027-01-10 06:00:10 UTC   9m 50s            2          9m 50s  overflow between 06:00:10 and 06:10:00
+    Sun 2027-01-10 12:00:10 UTC   9m 50s            2          9m 50s  overflow between 12:00:10 and 12:10:00
+    Sun 2027-01-10 18:00:10 UTC   9m 50s            2          9m 50s  overflow between 18:00:10 and 18:10:00
+    Sun 2027-01-10 18:45:10 UTC   4m 50s            2          4m 50s  overflow between 18:45:10 and 18:50:00; uncertain: doorway blocked
+    Mon 2027-01-11 06:00:10 UTC   9m 50s            2          9m 50s  overflow between 06:00:10 and 06:10:00
+    Mon 2027-01-11 09:00:10 UTC   5m 00s            3          5m 00s  overflow between 09:00:10 and 09:05:10
+    Mon 2027-01-11 12:00:10 UTC   9m 50s            2          9m 50s  overflow between 12:00:10 and 12:10:00
+    Mon 2027-01-11 18:00:10 UTC   9m 50s            2          9m 50s  overflow between 18:00:10 and 18:10:00
+    Mon 2027-01-11 21:00:10 UTC  30m 10s            4         30m 10s  overflow between 21:00:10 and 21:30:20; uncertain: doorway blocked
+
+    Corrections
+    None.
+
+    Sensors
+    The beams saw 29 entries, 29 exits and 2 turnbacks.
+    The doorway was blocked for 1m 00s from Sun 2027-01-10 18:47:00 UTC.
+    The doorway was blocked for 1m 00s from Mon 2027-01-11 21:09:00 UTC.
+    The room was known to be empty 14 times.
 
     """
 }
@@ -78,6 +187,10 @@ test "a log that ends with a crowd inside has only uncertain time" {
     Days of the week
     Day  Overflow days  Likely peak  Above capacity  Uncertain
     Mon         0 of 1            -               -    29m 40s
+
+    Worst hours
+    Hour       Overflow days  Likely peak  Above capacity  Uncertain
+    Mon 12:00         0 of 1            -               -    29m 40s
 
     Gatherings
     Began                         Lasted  Likely peak  Above capacity  Notes
@@ -101,6 +214,9 @@ test "a log of one line covers no day" {
     There were no gatherings.
 
     Days of the week
+    None.
+
+    Worst hours
     None.
 
     Gatherings

@@ -6,13 +6,14 @@ import ./head_count { Correction }
 import ./overview { Overview }
 import ./stillness { Span }
 import ./survey { Survey }
-import ./week { Row, Tally }
+import ./week { Hours, Row, Tally }
 
 pub fn write(found: Survey, local: Zone, with_overview: Bool = false) -> Text {
   var sections: List<Text> = [summary(found, local)]
   if with_overview {
     tables = Overview.of(found, local)
     sections.push("Days of the week\n{days_table(tables.days)}")
+    sections.push("Worst hours\n{hours_table(tables.hours)}")
   }
 
   sections.push("Gatherings\n{gatherings_table(found, local)}")
@@ -64,6 +65,23 @@ const weekdays: [Str; 7] = ["Mon", "Tue", "Wed", "Thu", "Fri", "Sat", "Sun"]
 fn days_table(days: [Row]) -> Text {
   week_table("Day", days.map(row => week_cells(weekdays[row.place], row)))
 }
+
+fn hours_table(hours: Hours) -> Text {
+  var rows = hours.worst.map(row => week_cells(hour_name(row.place), row))
+  if hours.others is some(others) {
+    rows.push([
+      "Others",
+      "",
+      likely_peak(others.trusted),
+      time_above(others.trusted.micros),
+      time_above(others.uncertain.micros),
+    ])
+  }
+
+  week_table("Hour", rows)
+}
+
+fn hour_name(place: Int) -> Text { "{weekdays[place / 24]} {(place % 24).zero_pad(2)}:00" }
 
 fn week_table(heading: Str, rows: List<List<Text>>) -> Text {
   if rows.is_empty() { return "None.\n" }

@@ -1,4 +1,4 @@
-// Totals the time above capacity for each day of the week.
+// Totals the time above capacity for each day and hour of the week.
 import ./overflows { Overflow, Overflows }
 import ./wall_clock { Unit }
 
@@ -15,6 +15,31 @@ pub data Row {
 
 // Returns a row for each weekday that the log covers, from Monday on.
 pub fn days(over: Overflows) -> List<Row> { rows(over, :day).filter(row => row.covered_days > 0) }
+
+const most_hours_shown = 10
+
+pub data Others { trusted: Tally = Tally {}, uncertain: Tally = Tally {} }
+pub data Hours { worst: List<Row>, others: Others? }
+
+// Ranks the hours that have any time above capacity, and joins those that there's no room for.
+pub fn hours(over: Overflows) -> Hours {
+  ranked = rows(over, :hour)
+    .filter(row => row.trusted.micros > 0 or row.uncertain.micros > 0)
+    .sorted_by(row => (-row.trusted.micros, -row.uncertain.micros, row.place))
+  if ranked.size <= most_hours_shown { return Hours { worst: ranked, others: none } }
+
+  Hours { worst: ranked[..most_hours_shown], others: joined(ranked[most_hours_shown..]) }
+}
+
+fn joined(rest: [Row]) -> Others {
+  var others = Others {}
+  for row in rest {
+    others.trusted.add(row.trusted.micros, row.trusted.peak)
+    others.uncertain.add(row.uncertain.micros, row.uncertain.peak)
+  }
+
+  others
+}
 
 fn rows(over: Overflows, unit: Unit) -> List<Row> {
   overflow_days = wall_clock.dates_by_place(over.trusted.map(overflow => overflow.span), unit)
