@@ -88,6 +88,12 @@ test "the overview comes after the summary, and goes by the report's zone" with 
       Fri 23:00         1 of 1            3          8m 00s          -
       Sat 00:00         1 of 1            3          4m 30s          -
 
+      Room sizes
+      Capacity  Overflow days  Gatherings above  Above capacity  Uncertain
+      2                2 of 2                 1         12m 30s          -
+      3                0 of 2                 0               -          -
+      For at most one overflow day in twenty, the room must hold 3 people.
+
       Gatherings
       """)
   })

@@ -49,6 +49,13 @@ test "an overflow is split where the hour changes, and the day after the last mi
     Mon 12:00         1 of 1            7          9m 30s          -
     Mon 13:00         1 of 1            7          5m 30s          -
 
+    Room sizes
+    Capacity  Overflow days  Gatherings above  Above capacity  Uncertain
+    3                1 of 2                 1         15m 00s          -
+    5                1 of 2                 1         14m 20s          -
+    7                0 of 2                 0               -          -
+    For at most one overflow day in twenty, the room must hold 7 people.
+
     Gatherings
     Began                         Lasted  Likely peak  Above capacity  Notes
     Mon 2027-01-04 12:50:10 UTC  15m 40s            7         15m 00s  overflow between 12:50:30 and 13:05:30
@@ -92,6 +99,12 @@ test "an overflow that passes midnight counts on both days" {
     Sun 23:00         1 of 1            4         19m 40s          -
     Mon 12:00         1 of 2            3          9m 40s          -
 
+    Room sizes
+    Capacity  Overflow days  Gatherings above  Above capacity  Uncertain
+    2                3 of 8                 2      1h 29m 20s          -
+    4                0 of 8                 0               -          -
+    For at most one overflow day in twenty, the room must hold 4 people.
+
     Gatherings
     Began                            Lasted  Likely peak  Above capacity  Notes
     Mon 2027-01-04 12:00:10 UTC     10m 00s            3          9m 40s  overflow between 12:00:20 and 12:10:00
@@ -103,6 +116,66 @@ test "an overflow that passes midnight counts on both days" {
     Sensors
     The beams saw 7 entries, 7 exits and 0 turnbacks.
     The room was known to be empty 3 times.
+
+    """
+}
+
+test "uncertain gatherings are counted apart, and can call for a larger room" {
+  parts = [
+    midnight(4),
+    arrive("12:00:00", 2) + beams("12:01:00", enters, pace: 700ms) + leave("12:20:00", 4),
+    on(5, prayer("12:00:00", "12:40:00", 6) + beams("12:10:00", "Oo", pace: 90s)),
+    on(6, arrive("12:00:00", 5) + still("12:00:45", "12:28:55") + leave("12:29:00", 5)),
+    midnight(7),
+  ]
+  expect report_of(2, parts) == """
+    From Mon 2027-01-04 00:00:00 UTC to Thu 2027-01-07 00:00:00 UTC
+    Capacity: 2 people
+    Above capacity: 1 of 1 gathering, for 19m 10s in all. Highest likely peak: 4.
+    Uncertain, so counted apart: 1 gathering, with 1 above capacity, for 40m 10s in all. Highest likely peak: 6.
+    Counted as empty from Wed 2027-01-06 12:01:15 UTC, but 5 people may have been keeping still.
+
+    Days of the week
+    Day  Overflow days  Likely peak  Above capacity  Uncertain
+    Mon         1 of 1            4         19m 10s          -
+    Tue         0 of 1            -               -    40m 10s
+    Wed         0 of 1            -               -          -
+
+    Worst hours
+    Hour       Overflow days  Likely peak  Above capacity  Uncertain
+    Mon 12:00         1 of 1            4         19m 10s          -
+    Tue 12:00         0 of 1            -               -    40m 10s
+
+    Room sizes
+    Capacity  Overflow days  Gatherings above  Above capacity  Uncertain
+    2                1 of 3                 1         19m 10s    40m 10s
+    4                0 of 3                 0               -    39m 30s
+    For at most one overflow day in twenty, the room must hold 4 people.
+    For at most one overflow day in twenty, counting uncertain gatherings, the room must hold 6 people.
+
+    Gatherings
+    Began                         Lasted  Likely peak  Above capacity  Notes
+    Mon 2027-01-04 12:00:10 UTC  20m 10s            4         19m 10s  overflow between 12:01:00 and 12:20:10
+    Tue 2027-01-05 12:00:10 UTC  40m 30s            6         40m 10s  overflow between 12:00:20 and 12:40:30; uncertain: doorway blocked
+
+    Corrections
+    When                             Change           The crossing seen then
+    Mon 2027-01-04 12:01:00.000 UTC  added 1 entry    slow enough to be several people
+    Wed 2027-01-06 12:00:00.000 UTC  removed 1 entry  looked clean
+    Wed 2027-01-06 12:00:10.000 UTC  removed 1 entry  looked clean
+    Wed 2027-01-06 12:00:20.000 UTC  removed 1 entry  looked clean
+    Wed 2027-01-06 12:00:30.000 UTC  removed 1 entry  looked clean
+    Wed 2027-01-06 12:00:40.000 UTC  removed 1 entry  looked clean
+    Wed 2027-01-06 12:29:00.000 UTC  removed 1 exit   looked clean
+    Wed 2027-01-06 12:29:10.000 UTC  removed 1 exit   looked clean
+    Wed 2027-01-06 12:29:20.000 UTC  removed 1 exit   looked clean
+    Wed 2027-01-06 12:29:30.000 UTC  removed 1 exit   looked clean
+    Wed 2027-01-06 12:29:40.000 UTC  removed 1 exit   looked clean
+
+    Sensors
+    The beams saw 14 entries, 15 exits and 1 turnback.
+    The doorway was blocked for 1m 30s from Tue 2027-01-05 12:08:30 UTC.
+    The room was known to be empty 5 times.
 
     """
 }
@@ -145,6 +218,13 @@ test "ten hours are ranked, and the rest are joined" {
     Sun 12:00         1 of 1            2          9m 50s          -
     Others                              3          5m 00s    30m 10s
 
+    Room sizes
+    Capacity  Overflow days  Gatherings above  Above capacity  Uncertain
+    1                3 of 3                11      1h 53m 20s    35m 00s
+    3                0 of 3                 0               -    29m 30s
+    For at most one overflow day in twenty, the room must hold 3 people.
+    For at most one overflow day in twenty, counting uncertain gatherings, the room must hold 4 people.
+
     Gatherings
     Began                         Lasted  Likely peak  Above capacity  Notes
     Sat 2027-01-09 06:00:10 UTC   9m 50s            2          9m 50s  overflow between 06:00:10 and 06:10:00
@@ -173,6 +253,108 @@ test "ten hours are ranked, and the rest are joined" {
     """
 }
 
+test "twenty days allow one overflow day" {
+  parts = [
+    midnight(4),
+    on(8, prayer("12:20:00", "12:40:00", 12) + prayer("18:00:00", "18:10:00", 9)),
+    on(15, prayer("12:20:00", "12:40:00", 7)),
+    on(19, prayer("06:00:00", "06:10:00", 5)),
+    midnight(24),
+  ]
+  expect report_of(4, parts) == """
+    From Mon 2027-01-04 00:00:00 UTC to Sun 2027-01-24 00:00:00 UTC
+    Capacity: 4 people
+    Above capacity: 4 of 4 gatherings, for 59m 30s in all. Highest likely peak: 12.
+
+    Days of the week
+    Day  Overflow days  Likely peak  Above capacity  Uncertain
+    Mon         0 of 3            -               -          -
+    Tue         1 of 3            5          9m 20s          -
+    Wed         0 of 3            -               -          -
+    Thu         0 of 3            -               -          -
+    Fri         2 of 3           12         50m 10s          -
+    Sat         0 of 3            -               -          -
+    Sun         0 of 2            -               -          -
+
+    Worst hours
+    Hour       Overflow days  Likely peak  Above capacity  Uncertain
+    Fri 12:00         2 of 3           12         40m 10s          -
+    Fri 18:00         1 of 3            9         10m 00s          -
+    Tue 06:00         1 of 3            5          9m 20s          -
+
+    Room sizes
+    Capacity  Overflow days  Gatherings above  Above capacity  Uncertain
+    4               3 of 20                 4         59m 30s          -
+    5               2 of 20                 3         49m 10s          -
+    7               1 of 20                 2         28m 30s          -
+    10              1 of 20                 1         18m 30s          -
+    12              0 of 20                 0               -          -
+    For at most one overflow day in twenty, the room must hold 7 people.
+
+    Gatherings
+    Began                         Lasted  Likely peak  Above capacity  Notes
+    Fri 2027-01-08 12:20:10 UTC  21m 30s           12         20m 30s  overflow between 12:20:40 and 12:41:10
+    Fri 2027-01-08 18:00:10 UTC  11m 00s            9         10m 00s  overflow between 18:00:40 and 18:10:40
+    Fri 2027-01-15 12:20:10 UTC  20m 40s            7         19m 40s  overflow between 12:20:40 and 12:40:20
+    Tue 2027-01-19 06:00:10 UTC  10m 20s            5          9m 20s  overflow between 06:00:40 and 06:10:00
+
+    Corrections
+    None.
+
+    Sensors
+    The beams saw 33 entries, 33 exits and 0 turnbacks.
+    The room was known to be empty 5 times.
+
+    """
+}
+
+test "each figure is rounded once, and a head count that lasts no time counts for no day" {
+  parts = [
+    motion("06:00:00", "still"),
+    arrive("12:00:00", 6) + beams("12:10:00", leaves, 2),
+    beams("12:20:00", enters, 2) + leave("12:30:00.500", 6),
+    prayer("15:00:00", "15:10:00.500", 4),
+    on(5, beams("12:05:00", enters) + beams("12:05:00", leaves, pace: 0s)),
+    on(5, prayer("12:00:00", "12:10:00", 3) + motion("20:00:00", "still")),
+  ]
+  expect report_of(3, parts, min_people: 8) == """
+    From Mon 2027-01-04 06:00:00 UTC to Tue 2027-01-05 20:00:00 UTC
+    Capacity: 3 people
+    Above capacity: 3 of 3 gatherings, for 39m 21s in all. Highest likely peak: 6.
+
+    Days of the week
+    Day  Overflow days  Likely peak  Above capacity  Uncertain
+    Mon         1 of 1            6         39m 21s          -
+    Tue         0 of 1            -               -          -
+
+    Worst hours
+    Hour       Overflow days  Likely peak  Above capacity  Uncertain
+    Mon 12:00         1 of 1            6         29m 50s          -
+    Mon 15:00         1 of 1            4          9m 30s          -
+
+    Room sizes
+    Capacity  Overflow days  Gatherings above  Above capacity  Uncertain
+    3                1 of 2                 3         39m 21s          -
+    5                1 of 2                 1         19m 00s          -
+    6                0 of 2                 0               -          -
+    For at most one overflow day in twenty, the room must hold 6 people.
+
+    Gatherings
+    Began                         Lasted  Likely peak  Above capacity  Notes
+    Mon 2027-01-04 12:00:30 UTC  29m 50s            6         29m 50s  overflow between 12:00:30 and 12:30:20
+    Mon 2027-01-04 15:00:30 UTC   9m 30s            4          9m 30s  overflow between 15:00:30 and 15:10:00
+    Tue 2027-01-05 12:05:00 UTC       0s            4              0s  overflow between 12:05:00 and 12:05:00
+
+    Corrections
+    None.
+
+    Sensors
+    The beams saw 16 entries, 16 exits and 0 turnbacks.
+    The room was known to be empty 4 times.
+
+    """
+}
+
 test "a log that ends with a crowd inside has only uncertain time" {
   parts = [
     still("10:00:00", "11:59:00"),
@@ -191,6 +373,11 @@ test "a log that ends with a crowd inside has only uncertain time" {
     Worst hours
     Hour       Overflow days  Likely peak  Above capacity  Uncertain
     Mon 12:00         0 of 1            -               -    29m 40s
+
+    Room sizes
+    Capacity  Overflow days  Gatherings above  Above capacity  Uncertain
+    2                0 of 1                 0               -    29m 40s
+    For at most one overflow day in twenty, counting uncertain gatherings, the room must hold 4 people.
 
     Gatherings
     Began                         Lasted  Likely peak  Above capacity  Notes
@@ -218,6 +405,10 @@ test "a log of one line covers no day" {
 
     Worst hours
     None.
+
+    Room sizes
+    Capacity  Overflow days  Gatherings above  Above capacity  Uncertain
+    12               0 of 0                 0               -          -
 
     Gatherings
     None.

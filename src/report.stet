@@ -4,6 +4,7 @@ import zone { Zone }
 import ./gatherings { Gathering }
 import ./head_count { Correction }
 import ./overview { Overview }
+import ./room_sizes { RoomSizes }
 import ./stillness { Span }
 import ./survey { Survey }
 import ./week { Hours, Row, Tally }
@@ -14,6 +15,9 @@ pub fn write(found: Survey, local: Zone, with_overview: Bool = false) -> Text {
     tables = Overview.of(found, local)
     sections.push("Days of the week\n{days_table(tables.days)}")
     sections.push("Worst hours\n{hours_table(tables.hours)}")
+    sections.push(
+      "Room sizes\n{sizes_table(tables.sizes)}{needs(tables.sizes, found.room.capacity)}"
+    )
   }
 
   sections.push("Gatherings\n{gatherings_table(found, local)}")
@@ -99,6 +103,36 @@ fn week_cells(label: Str, row: Row) -> List<Text> {
     time_above(row.uncertain.micros),
   ]
 }
+
+fn sizes_table(sizes: RoomSizes) -> Text {
+  var rows: List<List<Text>> = [
+    ["Capacity", "Overflow days", "Gatherings above", "Above capacity", "Uncertain"],
+  ]
+  for row in sizes.rows {
+    rows.push([
+      "{row.capacity}",
+      out_of(row.overflow_days, sizes.covered_days),
+      row.gatherings_above.with_commas(),
+      time_above(row.trusted_micros),
+      time_above(row.uncertain_micros),
+    ])
+  }
+
+  unicode.format_table(rows, [:left, :right, :right, :right, :right])
+}
+
+fn needs(sizes: RoomSizes, capacity: Int) -> Text {
+  aim = "For at most one overflow day in twenty"
+  var text = ""
+  if sizes.needed > capacity { text.add("{aim}, {must_hold(sizes.needed)}.\n") }
+  if sizes.needed_with_uncertain > sizes.needed {
+    text.add("{aim}, counting uncertain gatherings, {must_hold(sizes.needed_with_uncertain)}.\n")
+  }
+
+  text
+}
+
+fn must_hold(size: Int) -> Text { "the room must hold {size.with_noun("person", "people")}" }
 
 fn out_of(part: Int, whole: Int) -> Text { "{part.with_commas()} of {whole.with_commas()}" }
 
