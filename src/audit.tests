@@ -4,7 +4,8 @@ import time
 import zone { Zone }
 import ./stories { Sighting, Telling }
 
-pub fn check_report(report: Str, told: Telling, capacity: Int, min_people: Int) {
+// Returns the gatherings that it worked out.
+pub fn check_report(report: Str, told: Telling, capacity: Int, min_people: Int) -> List<Spell> {
   [summary, gatherings, corrections, sensors] =
     report.split_text("\n\n") else panic("a report has four sections")
   counts = rebuilt_counts(told, rows_in(corrections))
@@ -22,6 +23,7 @@ pub fn check_report(report: Str, told: Telling, capacity: Int, min_people: Int) 
       + keeping_still_lines(told)
 
   check_tally(sensors, told)
+  spells
 }
 
 fn check_tally(sensors: Str, told: Telling) {
@@ -56,7 +58,7 @@ fn check_tally(sensors: Str, told: Telling) {
 }
 
 // Returns the cells below a section's title and the line after it, which is a header or "None."
-fn rows_in(section: Str) -> List<List<Text>> {
+pub fn rows_in(section: Str) -> List<List<Text>> {
   section.lines()[2..].map(
     line => line.split_text("  ").filter(cell => not cell.is_blank()).map(cell => "{cell.trim()}")
   )
@@ -100,8 +102,8 @@ fn rebuilt_counts(told: Telling, corrections: [List<Text>]) -> List<Int> {
   totals.map(total => total - lowest)
 }
 
-data Step { index: Int, start: Moment, end: Moment, people: Int }
-data Spell { length: Duration, start: Moment, peak: Int, over: List<Step>, caveat: Text? }
+pub data Step { index: Int, start: Moment, end: Moment, people: Int }
+pub data Spell { length: Duration, start: Moment, peak: Int, over: List<Step>, caveat: Text? }
 
 fn spells_in(told: Telling, counts: [Int], capacity: Int, min_people: Int) -> List<Spell> {
   times = [Moment.epoch()] + told.sightings.map(seen => seen.at) + [told.now]
@@ -204,7 +206,7 @@ fn keeping_still_lines(told: Telling) -> List<Text> {
   lines
 }
 
-fn in_words(ms: Int) -> Text {
+pub fn in_words(ms: Int) -> Text {
   (hours, minutes, seconds) = (ms / 3_600_000, ms / 60_000 % 60, ms / 1000 % 60)
   match ms {
     1..=999 => "under 1s"

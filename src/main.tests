@@ -1,6 +1,7 @@
 // These tests run the real main on a simulated machine.
 import server/scenarios { CommandResult, run_command }
 import ./audit
+import ./overview_audit
 import ./stories { Few, Obstacle, Scene, Story, Way }
 
 // Two people come in together after a first, a fourth looks in and backs out, and three leave.
@@ -109,7 +110,7 @@ fn audited_report(
   told = stories.tell(story, ends_stuck)
   ran = run_command("--capacity {capacity} --min-people {min_people}", input: told.log)
   expect ran.exit_code == 0 and ran.stderr.is_empty()
-  audit.check_report(ran.stdout, told, capacity, min_people)
+  _ = audit.check_report(ran.stdout, told, capacity, min_people)
   ran.stdout
 }
 
@@ -180,6 +181,73 @@ test "everyone who may have kept still is pointed out, and nobody else" (prayers
     _ = audited_report(story, capacity: 4)
     _ = audited_report(emptied + story + emptied, capacity: 4)
   })
+}
+
+// The clocks change in the stories' first days, which are in January 1970.
+table Place   | posix_zone: Str {
+  utc         | "UTC0"
+  off_hour    | "AAA-5:45BBB,J2/2,J4/3"
+  at_midnight | "AAA3BBB,J2/0,J3/0"
+  mid_hour    | "AAA-10:30BBB-11,J2/2:15,J3/0:15"
+  skips_a_day | "AAA12BBB-12,J2/0,J5/0"
+}
+
+fn audit_overview(story: [Scene], capacity: Int, min_people: Int, place: Place) {
+  told = stories.tell(story, ends_stuck: false)
+  options = "--capacity {capacity} --min-people {min_people}"
+  in_utc = run_command(options, input: told.log).stdout
+  spells = audit.check_report(in_utc, told, capacity, min_people)
+
+  command = "TZ={place.posix_zone} {options}"
+  printed = run_command("{command} --overview", input: told.log).stdout
+  sections = printed.split_text("\n\n")
+  local = zone.parse_posix(place.posix_zone) else panic("not a zone")
+  overview_audit.check_tables(sections[1..4], spells, told.now, capacity, local)
+  expect run_command(command, input: told.log).stdout
+    == "{sections[0]}\n\n{sections[4..].join("\n\n")}"
+}
+
+test "the overview agrees with the story, and changes nothing else" (
+  story: Story,
+  capacity: Few,
+  min_people: Few,
+  place: Place,
+) with scenarios {
+  with_tool(
+    () => audit_overview(story + emptied + story + emptied + story, capacity, min_people, place)
+  )
+}
+
+table Gap  | hours: Int {
+  brief    | 0
+  half_day | 11
+  a_day    | 23
+  days     | 71
+}
+
+// A stay of over an hour is uncertain.
+type Stay = Int where 1 <= it <= 80
+type Congregation = Int where 1 <= it <= 12
+type Service { gap: Gap, people: Congregation, minutes: Stay }
+type Services = List<Service> where 1 <= it.size <= 6
+
+test "the overview agrees with weeks of prayers, in zones whose clocks change" (
+  services: Services,
+  capacity: Few,
+  place: Place,
+) with scenarios {
+  var story = copy emptied
+  for round in 0..4 {
+    for service in services {
+      story.append([Scene.hour_passes].repeat(service.gap.hours))
+      story.append([Scene.group(:entry, :walking, 1)].repeat(service.people + round))
+      story.append([Scene.minutes_pass(1)].repeat(service.minutes))
+      story.append([Scene.group(:exit, :walking, 1)].repeat(service.people + round))
+      story.extend(emptied)
+    }
+  }
+
+  with_tool(() => audit_overview(story, capacity, min_people: 2, place: place))
 }
 
 test "those who may have kept still end the summary, in time order and in its zone" with scenarios {
