@@ -2,7 +2,7 @@
 import zone { Zone }
 import ./gatherings { Gathering }
 import ./survey { Survey }
-import ./wall_clock { ClockSpan }
+import ./wall_clock { ClockSpan, WallClock }
 
 // One head count above capacity, which lasts some time.
 pub data Overflow { span: ClockSpan, people: Int }
@@ -14,20 +14,19 @@ pub data Overflows {
 }
 
 pub fn Overflows.of(found: Survey, local: Zone) -> Overflows {
+  clock = WallClock(found.period, local)
   Overflows {
-    covered: wall_clock.shown(found.period, local),
-    trusted: during(found.trusted(), local),
-    uncertain: during(found.uncertain(), local),
+    covered: clock.shown(found.period),
+    trusted: during(found.trusted(), clock),
+    uncertain: during(found.uncertain(), clock),
   }
 }
 
-fn during(group: [Gathering], local: Zone) -> List<Overflow> {
+fn during(group: [Gathering], clock: WallClock) -> List<Overflow> {
   var found = List<Overflow>()
   for gathering in group {
     for level in gathering.levels_above {
-      for span in wall_clock.shown(level.span, local) {
-        found.push(Overflow { span, people: level.people })
-      }
+      for span in clock.shown(level.span) { found.push(Overflow { span, people: level.people }) }
     }
   }
 

@@ -15,13 +15,35 @@ pub table Unit | micros: Int    | per_week: Int {
 // 1970 began on a Thursday.
 const epoch_after_monday = 72h
 
-// Cuts the span wherever the clocks change. One that lasts no time has no parts.
-pub fn shown(span: Span, local: Zone) -> List<ClockSpan> {
+// While the clocks are set one way, they show a moment's microseconds plus `shift`.
+data Setting { span: Span, shift: Int }
+
+pub type WallClock { settings: List<Setting> }
+
+// Finds a period's clock changes once, since a zone that's always on summer time is slow to ask.
+pub fn WallClock.new(period: Span, local: Zone) -> WallClock {
+  var settings = List<Setting>(), start = period.start
+  while start < period.end {
+    end = min(local.next_change(start) else period.end, period.end)
+    shift = (epoch_after_monday + 1s * local.offset_at(start).seconds).micros()
+    settings.push(Setting { span: Span { start, end }, shift })
+    start = end
+  }
+
+  WallClock { settings }
+}
+
+// Cuts a span of the period wherever the clocks change. One that lasts no time has no parts.
+pub fn WallClock.shown(self, span: Span) -> List<ClockSpan> {
   var parts = List<ClockSpan>(), from = span.start
   while from < span.end {
-    until = min(local.next_change(from) else span.end, span.end)
-    shift = (epoch_after_monday + 1s * local.offset_at(from).seconds).micros()
-    parts.push(ClockSpan { start: from.micros() + shift, end: until.micros() + shift })
+    setting = @settings[@settings.partition_point(earlier => earlier.span.end <= from)]
+    until = min(setting.span.end, span.end)
+    parts.push(ClockSpan {
+      start: from.micros() + setting.shift,
+      end: until.micros() + setting.shift,
+    })
+
     from = until
   }
 

@@ -6,7 +6,7 @@ fn between(start: Str, end: Str, posix_zone: Str) -> List<ClockSpan> {
     end: time.parse(end) else panic("not a time"),
   }
 
-  shown(span, zone.parse_posix(posix_zone) else panic("not a zone"))
+  WallClock(span, zone.parse_posix(posix_zone) else panic("not a zone")).shown(span)
 }
 
 // Returns the weekday from 0, the hour and the minutes in it, for each hour of each part.
