@@ -222,7 +222,7 @@ table Gap  | hours: Int {
   brief    | 0
   half_day | 11
   a_day    | 23
-  days     | 71
+  a_week   | 167
 }
 
 // A stay of over an hour is uncertain.
