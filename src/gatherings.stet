@@ -7,9 +7,10 @@ import ./stretches { Stretch }
 pub data Gathering {
   span: Span,
   peak: Int,
-  micros_above: Int = 0,  // The time above capacity. Sums of Durations are clamped, not exact.
+  micros_above: Int = 0,   // The time above capacity. Sums of Durations are clamped, not exact.
   overflow: Span? = none,  // From the first moment above capacity to the last.
-  levels_above: List<Level> = [],  // Each head count above capacity.
+  first_level: Int = 0,    // Its head counts are `levels[first_level..end_level]`.
+  end_level: Int = 0,
   longest_lull: Duration = 0s,  // The longest time with no crossing.
 }
 
@@ -128,23 +129,23 @@ pub fn find(levels: [Level], capacity: Int, min_people: Int) -> List<Gathering> 
     }
 
     if not is_under_way {
-      found.push(Gathering { span: level.span, peak: level.people })
+      found.push(Gathering { span: level.span, peak: level.people, first_level: index })
       spec began = index
     }
 
     is_under_way = true
-    found[found.size - 1].include(level, capacity)
+    found[found.size - 1].include(index, level, capacity)
   }
 
   found
 }
 
-fn Gathering.include(edit self, level: Level, capacity: Int) {
+fn Gathering.include(edit self, index: Int, level: Level, capacity: Int) {
+  @end_level = index + 1
   @span.end = level.span.end
   @peak = max(@peak, level.people)
   @longest_lull = max(@longest_lull, level.span.length())
   if level.people > capacity {
-    @levels_above.push(level)
     @micros_above += level.span.length().micros()
     @overflow = Span { start: @overflow?.start else level.span.start, end: level.span.end }
   }

@@ -19,14 +19,14 @@ test "a gathering ends when too few people are left" {
 
 test "a full room isn't over capacity" {
   expect find(each_minute([0, 3, 0]), capacity: 3, min_people: 2)
-    == [Gathering { span: minutes(1, 2), peak: 3, longest_lull: 1m }]
+    == [Gathering { span: minutes(1, 2), peak: 3, first_level: 1, end_level: 2, longest_lull: 1m }]
 }
 
 test "a dip between overflows isn't time above capacity" {
   found = find(each_minute([2, 4, 3, 5, 4, 2]), capacity: 3, min_people: 2)
   expect found.size == 1 and found[0].overflow == minutes(1, 5)
   expect found[0].micros_above * 1us == 3m
-  expect found[0].levels_above.map(level => level.people) == [4, 5, 4]
+  expect (found[0].first_level, found[0].end_level) == (0, 6)
 }
 
 test "an overflow is a gathering even if it's smaller than the minimum" {
