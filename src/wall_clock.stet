@@ -66,6 +66,8 @@ pub fn Unit.place_in_week(self, number: Int) -> Int { number.floor_mod(@per_week
 
 // For each day or hour of the week, counts the dates on which the spans have any part of it.
 pub fn dates_by_place(spans: [ClockSpan], unit: Unit) -> List<Int> {
+  claim result.size == unit.per_week and every dates in result { dates >= 0 }
+
   var dates = List.filled(unit.per_week, 0), uncounted = Int.min_value()
 
   // When the clocks go back, a later span can start earlier.
