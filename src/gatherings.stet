@@ -79,9 +79,19 @@ pub spec fn are_the_gatherings(
   }
 }
 
+// Whether each gathering's time above capacity is that of the levels that it points to.
+pub spec fn point_to_their_levels(found: [Gathering], levels: [Level], capacity: Int) -> Bool {
+  every gathering in found {
+    0 <= gathering.first_level <= gathering.end_level <= levels.size
+      and gathering.micros_above
+        == micros_over(levels[gathering.first_level..gathering.end_level], capacity)
+  }
+}
+
 // A gathering is an unbroken spell with at least `min_people` inside. An overflow always is one.
 pub fn find(levels: [Level], capacity: Int, min_people: Int) -> List<Gathering> {
   claim are_the_gatherings(result, levels, capacity, min_people)
+  claim point_to_their_levels(result, levels, capacity)
 
   // All of the time above capacity is reported, and no other time is.
   claim result.sum(gathering => gathering.micros_above) == micros_over(levels, capacity)
@@ -120,6 +130,8 @@ pub fn find(levels: [Level], capacity: Int, min_people: Int) -> List<Gathering> 
       }
     }
 
+    invariant point_to_their_levels(found, levels, capacity)
+    invariant if is_under_way { found[found.size - 1].end_level == index }
     invariant found.sum(gathering => gathering.micros_above)
       == micros_over(levels[..index], capacity)
 

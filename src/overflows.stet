@@ -14,7 +14,21 @@ pub data Overflows {
   uncertain: List<Overflow>,
 }
 
+pub spec fn total_micros(group: [Overflow]) -> Int {
+  group.sum(overflow => overflow.span.end - overflow.span.start)
+}
+
+pub spec fn are_above(group: [Overflow], capacity: Int) -> Bool {
+  every overflow in group { overflow.people > capacity }
+}
+
 pub fn Overflows.of(found: Survey, local: Zone) -> Overflows {
+  proved require found.links_its_levels()
+  claim total_micros(result.trusted) == found.trusted().sum(gathering => gathering.micros_above)
+  claim total_micros(result.uncertain) == found.uncertain().sum(gathering => gathering.micros_above)
+  claim are_above(result.trusted, found.room.capacity)
+    and are_above(result.uncertain, found.room.capacity)
+
   clock = WallClock(found.period, local)
   Overflows {
     covered: clock.shown(found.period),
@@ -24,11 +38,30 @@ pub fn Overflows.of(found: Survey, local: Zone) -> Overflows {
 }
 
 fn during(group: [Gathering], levels: [Level], capacity: Int, clock: WallClock) -> List<Overflow> {
+  proved require gatherings.point_to_their_levels(group, levels, capacity)
+  claim total_micros(result) == group.sum(gathering => gathering.micros_above)
+  claim are_above(result, capacity)
+
   var found = List<Overflow>()
-  for gathering in group {
-    for level in levels[gathering.first_level..gathering.end_level] {
-      if level.people <= capacity { continue }
-      for span in clock.shown(level.span) { found.push(Overflow { span, people: level.people }) }
+  for index, gathering in group {
+    invariant total_micros(found) == group[..index].sum(done => done.micros_above)
+
+    found.append(above(levels[gathering.first_level..gathering.end_level], capacity, clock))
+  }
+
+  found
+}
+
+fn above(levels: [Level], capacity: Int, clock: WallClock) -> List<Overflow> {
+  claim total_micros(result) == gatherings.micros_over(levels, capacity)
+  claim are_above(result, capacity)
+
+  var found = List<Overflow>()
+  for index, level in levels {
+    invariant total_micros(found) == gatherings.micros_over(levels[..index], capacity)
+
+    if level.people > capacity {
+      found.append(clock.shown(level.span).map(span => Overflow { span, people: level.people }))
     }
   }
 

@@ -10,6 +10,8 @@ import ./survey { Survey }
 import ./week { Hours, Row, Tally }
 
 pub fn write(found: Survey, local: Zone, with_overview: Bool = false) -> Text {
+  proved require found.links_its_levels()
+
   var sections: List<Text> = [summary(found, local)]
   if with_overview {
     tables = Overview.of(found, local)

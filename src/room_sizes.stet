@@ -31,6 +31,14 @@ spec fn SizeRow.improves_on(self, smaller: SizeRow) -> Bool {
     and @uncertain_micros <= smaller.uncertain_micros
 }
 
+spec fn micros_over(group: [Overflow], size: Int) -> Int {
+  group.sum(overflow => if overflow.people > size {
+    overflow.span.end - overflow.span.start
+  } else {
+    0
+  })
+}
+
 // The limit is spelled out here, so that a slip in the constant can't change it too.
 spec fn will_do(size: Int, peaks: [Int], covered_days: Int) -> Bool {
   peaks.count(peak => peak > size) * 20 <= covered_days
@@ -44,8 +52,10 @@ spec fn is_the_need(size: Int, peaks: [Int], covered_days: Int, capacity: Int) -
 
 pub fn RoomSizes.of(over: Overflows, trusted: [Gathering], capacity: Int) -> RoomSizes {
   claim result.rows.size > 0 and result.rows[0].capacity == capacity
-  claim result.rows[0].trusted_micros == micros_above(over.trusted, capacity)
-  claim result.rows[0].uncertain_micros == micros_above(over.uncertain, capacity)
+  claim every row in result.rows {
+    row.trusted_micros == micros_over(over.trusted, row.capacity)
+      and row.uncertain_micros == micros_over(over.uncertain, row.capacity)
+  }
 
   // A larger room never shows more overflow.
   claim every i, larger in result.rows {
@@ -143,5 +153,7 @@ fn sizes_to_show(capacity: Int, trusted: [Gathering], needed: Int) -> List<Int> 
 }
 
 fn micros_above(group: [Overflow], size: Int) -> Int {
+  claim result == micros_over(group, size)
+
   group.sum(overflow => if overflow.people > size { overflow.span.micros() } else { 0 })
 }

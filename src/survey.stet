@@ -70,6 +70,7 @@ pub fn Survey.of(log: SensorLog, room: Room) -> Survey? {
     gatherings.are_the_gatherings(survey.gatherings, survey.levels, room.capacity, room.min_people)
       and survey.gatherings.sum(gathering => gathering.micros_above)
         == gatherings.micros_over(survey.levels, room.capacity)
+      and survey.links_its_levels()
   }
 
   // A gathering is trusted exactly when none of the five reasons applies, or else gives the first.
@@ -132,6 +133,10 @@ spec fn Survey.first_reason(self, gathering: Gathering) -> Caveat? {
 
   if stretches.crossings_around(start, @doorway.crossings, @empty) > 500 { return :busy_stretch }
   none
+}
+
+pub spec fn Survey.links_its_levels(self) -> Bool {
+  gatherings.point_to_their_levels(@gatherings, @levels, @room.capacity)
 }
 
 spec fn Survey.is_consistent(self) -> Bool {

@@ -35,8 +35,14 @@ pub fn WallClock.new(period: Span, local: Zone) -> WallClock {
 
 // Cuts a span of the period wherever the clocks change. One that lasts no time has no parts.
 pub fn WallClock.shown(self, span: Span) -> List<ClockSpan> {
+  require span.start <= span.end
+  claim result.sum(part => part.end - part.start) == (span.end - span.start).micros()
+
   var parts = List<ClockSpan>(), from = span.start
   while from < span.end {
+    invariant from <= span.end
+    invariant parts.sum(part => part.end - part.start) == (from - span.start).micros()
+
     setting = @settings[@settings.partition_point(earlier => earlier.span.end <= from)]
     until = min(setting.span.end, span.end)
     parts.push(ClockSpan {
