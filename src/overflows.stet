@@ -22,8 +22,17 @@ pub spec fn are_above(group: [Overflow], capacity: Int) -> Bool {
   every overflow in group { overflow.people > capacity }
 }
 
+pub spec fn are_within(group: [Overflow], covered: [ClockSpan]) -> Bool {
+  every overflow in group { overflow.span.is_within(covered) }
+}
+
+pub spec fn Overflows.are_covered(self) -> Bool {
+  are_within(@trusted, @covered) and are_within(@uncertain, @covered)
+}
+
 pub fn Overflows.of(found: Survey, local: Zone) -> Overflows {
   proved require found.links_its_levels()
+  claim result.are_covered()
   claim total_micros(result.trusted) == found.trusted().sum(gathering => gathering.micros_above)
   claim total_micros(result.uncertain) == found.uncertain().sum(gathering => gathering.micros_above)
   claim are_above(result.trusted, found.room.capacity)
@@ -31,7 +40,7 @@ pub fn Overflows.of(found: Survey, local: Zone) -> Overflows {
 
   clock = WallClock(found.period, local)
   Overflows {
-    covered: clock.shown(found.period),
+    covered: clock.covered,
     trusted: during(found.trusted(), found.levels, found.room.capacity, clock),
     uncertain: during(found.uncertain(), found.levels, found.room.capacity, clock),
   }
@@ -40,7 +49,7 @@ pub fn Overflows.of(found: Survey, local: Zone) -> Overflows {
 fn during(group: [Gathering], levels: [Level], capacity: Int, clock: WallClock) -> List<Overflow> {
   proved require gatherings.point_to_their_levels(group, levels, capacity)
   claim total_micros(result) == group.sum(gathering => gathering.micros_above)
-  claim are_above(result, capacity)
+  claim are_above(result, capacity) and are_within(result, clock.covered)
 
   var found = List<Overflow>()
   for index, gathering in group {
@@ -54,7 +63,7 @@ fn during(group: [Gathering], levels: [Level], capacity: Int, clock: WallClock) 
 
 fn above(levels: [Level], capacity: Int, clock: WallClock) -> List<Overflow> {
   claim total_micros(result) == gatherings.micros_over(levels, capacity)
-  claim are_above(result, capacity)
+  claim are_above(result, capacity) and are_within(result, clock.covered)
 
   var found = List<Overflow>()
   for index, level in levels {

@@ -10,9 +10,11 @@ pub data Overview { days: List<week.Row>, hours: week.Hours, sizes: RoomSizes }
 pub fn Overview.of(found: Survey, local: Zone) -> Overview {
   proved require found.links_its_levels()
 
-  // The hours and today's room each have exactly the summary's time above capacity.
+  // The weekdays, the hours and today's room each have exactly the summary's time above capacity.
   spec trusted = found.trusted().sum(gathering => gathering.micros_above)
   spec uncertain = found.uncertain().sum(gathering => gathering.micros_above)
+  claim result.days.sum(row => row.trusted.micros) == trusted
+  claim result.days.sum(row => row.uncertain.micros) == uncertain
   claim result.hours.trusted_micros() == trusted and result.hours.uncertain_micros() == uncertain
   claim result.sizes.rows.first() is some(today)
     and today.capacity == found.room.capacity

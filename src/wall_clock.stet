@@ -15,41 +15,51 @@ pub table Unit | micros: Int    | per_week: Int {
 // 1970 began on a Thursday.
 const epoch_after_monday = 72h
 
-// While the clocks are set one way, they show a moment's microseconds plus `shift`.
-data Setting { span: Span, shift: Int }
+// The clocks over a period. They were left alone during `spans[i]`, and showed it as `covered[i]`.
+pub type WallClock { spans: List<Span>, pub readonly covered: List<ClockSpan> }
+  claim are_alike(@spans, @covered)
 
-pub type WallClock { settings: List<Setting> }
+spec fn are_alike(spans: [Span], shown: [ClockSpan]) -> Bool {
+  spans.size == shown.size and every i, span in spans {
+    (span.end - span.start).micros() == shown[i].end - shown[i].start
+  }
+}
+
+pub spec fn ClockSpan.is_within(self, spans: [ClockSpan]) -> Bool {
+  any span in spans { span.start <= @start and @end <= span.end }
+}
 
 // Finds a period's clock changes once, since a zone that's always on summer time is slow to ask.
 pub fn WallClock.new(period: Span, local: Zone) -> WallClock {
-  var settings = List<Setting>(), start = period.start
+  var spans = List<Span>(), covered = List<ClockSpan>(), start = period.start
   while start < period.end {
     end = min(local.next_change(start) else period.end, period.end)
     shift = (epoch_after_monday + 1s * local.offset_at(start).seconds).micros()
-    settings.push(Setting { span: Span { start, end }, shift })
+    spans.push(Span { start, end })
+    covered.push(ClockSpan { start: start.micros() + shift, end: end.micros() + shift })
     start = end
   }
 
-  WallClock { settings }
+  WallClock { spans, covered }
 }
 
 // Cuts a span of the period wherever the clocks change. One that lasts no time has no parts.
 pub fn WallClock.shown(self, span: Span) -> List<ClockSpan> {
   require span.start <= span.end
   claim result.sum(part => part.end - part.start) == (span.end - span.start).micros()
+  claim every part in result { part.is_within(@covered) }
 
   var parts = List<ClockSpan>(), from = span.start
   while from < span.end {
     invariant from <= span.end
     invariant parts.sum(part => part.end - part.start) == (from - span.start).micros()
 
-    setting = @settings[@settings.partition_point(earlier => earlier.span.end <= from)]
-    until = min(setting.span.end, span.end)
-    parts.push(ClockSpan {
-      start: from.micros() + setting.shift,
-      end: until.micros() + setting.shift,
-    })
-
+    index = @spans.partition_point(steady => steady.end <= from)
+    steady = @spans[index]
+    if from < steady.start { panic("the span is within the period") }
+    until = min(steady.end, span.end)
+    start = @covered[index].start + (from - steady.start).micros()
+    parts.push(ClockSpan { start, end: start + (until - from).micros() })
     from = until
   }
 
@@ -70,15 +80,40 @@ pub fn ClockSpan.micros_in(self, unit: Unit, number: Int) -> Int {
 // Monday, and its first hour, have place 0.
 pub fn Unit.place_in_week(self, number: Int) -> Int { number.floor_mod(@per_week) }
 
+// Whether any of the span is in that day or hour of the week.
+pub spec fn ClockSpan.reaches(self, unit: Unit, place: Int) -> Bool {
+  any number in @first(unit)..@last(unit) + 1 { unit.place_in_week(number) == place }
+}
+
 // For each day or hour of the week, counts the dates on which the spans have any part of it.
 pub fn dates_by_place(spans: [ClockSpan], unit: Unit) -> List<Int> {
   claim result.size == unit.per_week and every dates in result { dates >= 0 }
+  claim every place, dates in result { (dates > 0) == spans.any(span => span.reaches(unit, place)) }
 
   var dates = List.filled(unit.per_week, 0), uncounted = Int.min_value()
 
   // When the clocks go back, a later span can start earlier.
-  for span in spans.sorted_by(span => span.start) {
+  in_order = spans.sorted_by(span => span.start)
+  for index, span in in_order {
+    invariant if index == 0 {
+      uncounted == Int.min_value()
+    } else {
+      every number in in_order[index - 1].first(unit)..uncounted {
+        dates[unit.place_in_week(number)] > 0
+      }
+    }
+
+    invariant every place, count in dates {
+      (count > 0) == in_order[..index].any(done => done.reaches(unit, place))
+    }
+
+    spec before = dates
     for number in max(uncounted, span.first(unit))..span.last(unit) + 1 {
+      invariant every done in span.first(unit)..number { dates[unit.place_in_week(done)] > 0 }
+      invariant every place, count in dates {
+        count >= before[place] and (count == before[place] or span.reaches(unit, place))
+      }
+
       dates[unit.place_in_week(number)] += 1
     }
 

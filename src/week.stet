@@ -14,7 +14,13 @@ pub data Row {
 }
 
 // Returns a row for each weekday that the log covers, from Monday on.
-pub fn days(over: Overflows) -> List<Row> { rows(over, :day).filter(row => row.covered_days > 0) }
+pub fn days(over: Overflows) -> List<Row> {
+  proved require over.are_covered()
+  claim result.sum(row => row.trusted.micros) == total_micros(over.trusted)
+  claim result.sum(row => row.uncertain.micros) == total_micros(over.uncertain)
+
+  rows(over, :day).filter(row => row.covered_days > 0)
+}
 
 const most_hours_shown = 10
 
@@ -59,6 +65,11 @@ fn rows(over: Overflows, unit: Unit) -> List<Row> {
   claim result.sum(row => row.trusted.micros) == total_micros(over.trusted)
   claim result.sum(row => row.uncertain.micros) == total_micros(over.uncertain)
   claim every row in result { row.trusted.micros >= 0 and row.uncertain.micros >= 0 }
+  claim if over.are_covered() {
+    every row in result {
+      row.covered_days > 0 or (row.trusted.micros == 0 and row.uncertain.micros == 0)
+    }
+  }
 
   overflow_days = wall_clock.dates_by_place(over.trusted.map(overflow => overflow.span), unit)
   covered_days = wall_clock.dates_by_place(over.covered, unit)
@@ -77,6 +88,9 @@ fn rows(over: Overflows, unit: Unit) -> List<Row> {
 fn tallies(group: [Overflow], unit: Unit) -> List<Tally> {
   claim result.size == unit.per_week and every tally in result { tally.micros >= 0 }
   claim result.sum(tally => tally.micros) == total_micros(group)
+  claim every place, tally in result {
+    tally.micros == 0 or group.any(overflow => overflow.span.reaches(unit, place))
+  }
 
   var found = List.filled(unit.per_week, Tally {})
   for index, overflow in group {
