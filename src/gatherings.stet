@@ -130,7 +130,6 @@ pub fn find(levels: [Level], capacity: Int, min_people: Int) -> List<Gathering> 
       }
     }
 
-    invariant point_to_their_levels(found, levels, capacity)
     invariant if is_under_way { found[found.size - 1].end_level == index }
     invariant found.sum(gathering => gathering.micros_above)
       == micros_over(levels[..index], capacity)

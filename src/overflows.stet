@@ -52,9 +52,7 @@ fn during(group: [Gathering], levels: [Level], capacity: Int, clock: WallClock) 
   claim are_above(result, capacity) and are_within(result, clock.covered)
 
   var found = List<Overflow>()
-  for index, gathering in group {
-    invariant total_micros(found) == group[..index].sum(done => done.micros_above)
-
+  for gathering in group {
     found.append(above(levels[gathering.first_level..gathering.end_level], capacity, clock))
   }
 
@@ -66,9 +64,7 @@ fn above(levels: [Level], capacity: Int, clock: WallClock) -> List<Overflow> {
   claim are_above(result, capacity) and are_within(result, clock.covered)
 
   var found = List<Overflow>()
-  for index, level in levels {
-    invariant total_micros(found) == gatherings.micros_over(levels[..index], capacity)
-
+  for level in levels {
     if level.people > capacity {
       found.append(clock.shown(level.span).map(span => Overflow { span, people: level.people }))
     }

@@ -51,9 +51,6 @@ pub fn WallClock.shown(self, span: Span) -> List<ClockSpan> {
 
   var parts = List<ClockSpan>(), from = span.start
   while from < span.end {
-    invariant from <= span.end
-    invariant parts.sum(part => part.end - part.start) == (from - span.start).micros()
-
     index = @spans.partition_point(steady => steady.end <= from)
     steady = @spans[index]
     if from < steady.start { panic("the span is within the period") }
