@@ -422,3 +422,8 @@ test "a log of one line covers no day" {
 
     """
 }
+
+test "a size takes a comma in the closing line, as in the summary, but not in the table" {
+  printed = report_of(1000, [midnight(4), prayer("08:00:00", "12:00:00", 1200), midnight(5)])
+  expect printed.contains("\n1000  ") and printed.contains("the room must hold 1,200 people.\n")
+}
