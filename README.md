@@ -42,10 +42,51 @@ The room was known to be empty 6 times.
 | `--capacity N` | How many people the room holds. Required. |
 | `--min-people N` | How many people make a gathering, 2 by default. Raise it if a few lingerers join two prayers into one. |
 | `--still-for TIME` | How long a stillness shows that the room is empty, `20m` by default and at least `1m`. |
+| `--overview` | Also show when the room overflows, and how large it should be. |
 
 With no file, it reads standard input. Times are shown in the machine's zone, or the one in `TZ`.
 It exits with 1 for a bad log, 2 for a bad option, file or zone, and 3 if it can't write the report.
 A closed pipe, as with `| head`, ends it quietly with 141.
+
+## The overview
+
+    TZ=UTC tmp/roomfull --capacity 12 --overview samples/monday.txt
+
+This puts three tables after the summary, and changes nothing else:
+
+```
+Days of the week
+Day  Overflow days  Likely peak  Above capacity  Uncertain
+Mon         1 of 1           14         21m 44s          -
+
+Worst hours
+Hour       Overflow days  Likely peak  Above capacity  Uncertain
+Mon 19:00         1 of 1           14         11m 12s          -
+Mon 16:00         1 of 1           13         10m 32s          -
+
+Room sizes
+Capacity  Overflow days  Gatherings above  Above capacity  Uncertain
+12               1 of 1                 2         21m 44s          -
+14               0 of 1                 0               -          -
+For at most one overflow day in twenty, the room must hold 14 people.
+```
+
+- `Overflow days` is the dates with trusted time above capacity in that row, out of the dates on which
+  the log covers any part of it. Days and hours go by the clock in the report's zone.
+- `Above capacity` and `Likely peak` are for trusted gatherings, and `Uncertain` is the others' time
+  above capacity. "The warnings" below says which are which.
+- Worst hours shows the ten with the most trusted time, and joins any more as `Others`.
+- Room sizes shows what larger rooms would have done with the same gatherings, up to the highest
+  trusted peak. `Gatherings above` counts the trusted ones whose peak is above that size.
+- The *needed size* is the smallest, from today's capacity up, that overflows on at most one covered day
+  in twenty. So 19 days allow none, and 20 to 39 allow one. The last line gives it if today's room is too
+  small. If counting uncertain gatherings calls for a larger room still, another line gives that size.
+
+It has two limits, besides those of the head count:
+
+- **A day when the counter was off can pass for a day without overflow.** The log is taken to cover all
+  the time from its first line to its last.
+- **People who stayed away from a full room aren't counted,** so the true need may be larger.
 
 ## The log
 
@@ -150,9 +191,19 @@ they're printed (start at `Survey.of` in src/survey.stet):
 - People are said to have perhaps kept still in just the cases above, once each and in time order, with
   that time and number. It's never more people than the beams saw enter before and leave after.
 
+Proved of the overview's figures before they're printed (start at `Overview.of` in src/overview.stet):
+
+- The weekdays, the hours with `Others`, and the row for today's capacity each add up to exactly the
+  summary's time above capacity, trusted and uncertain apart.
+- The room sizes ascend from today's, and a larger one never has more overflow days, gatherings above,
+  trusted time or uncertain time.
+- Both needed sizes are the smallest, from today's capacity up, that overflow on at most a twentieth of
+  the covered days. Finding each overflow's dates and counting the covered days are only tested.
+
 The proofs don't say that the head count is the true one, or that the command always finishes
-without a crash. Indexes and overflow are checked at run time. They take the log as it's written, so
-a turnback can still change the count if one of its lines is lost, or two are logged in the wrong order.
+without a crash. Indexes and overflow are checked at run time, and so is that each head count in the
+overview runs forward and lies within the log. The proofs take the log as it's written, so a turnback
+can still change the count if one of its lines is lost, or two are logged in the wrong order.
 
 Only tested:
 
@@ -162,5 +213,8 @@ Only tested:
 - Printing the report, and adding up its two totals. A test runs the command on generated stories,
   rebuilds the head count from the printed corrections, and checks each row and both totals against it.
   It works out every warning from the story too.
+- The rest of the overview: which day and hour each moment falls in, the counts of days, the peaks, the
+  ranking of hours, which sizes get a row, and that the rest of the report is unchanged. A slow model
+  works out all three tables for generated stories, in UTC and four zones whose clocks change.
 - Accuracy, as in the table above. With a perfect counter, the busy room's time above capacity and
   highest peak are exact.
