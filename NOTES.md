@@ -2,7 +2,9 @@
 
 ## Open questions
 
-None.
+- Where should `--by-gathering` show a correction that happened in no gathering, such as a crossing
+  in an empty room? Its ticket speaks only of an emptied Corrections section, but SPEC.md has every
+  correction listed. So for now those stay in that section, which goes only if none is left.
 
 ## Rules that must always hold
 
@@ -10,7 +12,7 @@ None.
 2. The head count is zero whenever the room is known to be empty. Nothing later in the log undoes a
    long stillness that a second `still` confirmed before anyone crossed.
 3. Someone who steps in and backs out adds nothing.
-4. Every added or removed crossing is listed.
+4. Every added or removed crossing is listed exactly once, with or without `--by-gathering`.
 5. No more is corrected than has to be, and the most doubtful crossings are corrected first.
 6. The time above capacity is just the time when the head count was above it. A full room isn't over.
 7. A gathering is trusted exactly when none of README.md's five reasons applies.
@@ -19,6 +21,8 @@ None.
    each add up to exactly the summary's time above capacity, trusted and uncertain apart.
 10. A larger room never shows more overflow, and the needed size is the smallest that will do.
 11. The rest of the report is the same with or without `--overview`.
+12. No correction is shown under a gathering in which it didn't happen.
+13. `--by-gathering` changes no figure or warning.
 
 ## Other rules
 
@@ -68,3 +72,8 @@ None.
 - A larger room keeps today's gatherings, each as trusted or uncertain as it is now.
 - The overview's counts of days and gatherings take commas, and its sizes and peaks don't. The lines
   below Room sizes say `1,200 people`, as the summary does.
+- A correction happened in a gathering if its time is from the gathering's start to its end, including
+  both, before rounding. If gatherings share that moment, it goes under the first, trusted or not.
+- The lines under a gathering keep the Corrections table's order and words. They aren't padded, and
+  don't widen the Gatherings table. What's left of the Corrections table is as wide as its own rows.
+- If nothing was corrected, the Corrections section says `None.`, and `--by-gathering` leaves it out.
