@@ -1,4 +1,4 @@
-// roomfull --capacity N [--overview] [LOG]
+// roomfull --capacity N [--overview] [--by-gathering] [LOG]
 import cli
 import io
 import system
@@ -17,6 +17,7 @@ data Options {
   min_people: People = 2,     // how many people make a gathering
   still_for: StillFor = 20m,  // how long a stillness shows that the room is empty
   overview: Bool,             // also show when the room overflows, and how large it should be
+  by_gathering: Bool,         // show each gathering's corrections under its row
 }
 
 Options is cli.Cli { log as "LOG" }
@@ -58,7 +59,8 @@ fn run(options: Options) {
 
   found = Survey.of(read_log(options.log), room)
     else fail Failure { exit_code: bad_log, message: "the log has no events" }
-  io.with_stdout(print => print(report.write(found, local, options.overview))) catch e {
+  text = report.write(found, local, options.overview, options.by_gathering)
+  io.with_stdout(print => print(text)) catch e {
     fail Failure { exit_code: output_lost, message: "the report is incomplete: {e}" }
   }
 }

@@ -100,6 +100,22 @@ test "the overview comes after the summary, and goes by the report's zone" with 
   })
 }
 
+test "--by-gathering is in the help, and its lines go by the report's zone" with scenarios {
+  with_tool(() => {
+    expect run_command("--help").stdout.contains("--by-gathering")
+    expect run_command("TZ=JST-9 --capacity 2 --by-gathering noon.txt").stdout.contains("""
+      overflow between 21:02:00 and 21:14:30
+        Fri 2027-01-08 21:02:00.000 JST  added 1 entry: slow enough to be several people
+
+      Corrections
+      When                             Change           The crossing seen then
+      Fri 2027-01-08 21:50:00.600 JST  removed 1 entry  came while the room was known to be empty
+
+      Sensors
+      """)
+  })
+}
+
 // Returns the story's report, once every figure in it has been checked.
 fn audited_report(
   story: [Scene],

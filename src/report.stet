@@ -4,12 +4,18 @@ import zone { Zone }
 import ./gatherings { Gathering }
 import ./head_count { Correction }
 import ./overview { Overview }
+import ./placement { Placement }
 import ./room_sizes { RoomSizes }
 import ./stillness { Span }
 import ./survey { Survey }
 import ./week { Hours, Row, Tally }
 
-pub fn write(found: Survey, local: Zone, with_overview: Bool = false) -> Text {
+pub fn write(
+  found: Survey,
+  local: Zone,
+  with_overview: Bool = false,
+  by_gathering: Bool = false,
+) -> Text {
   proved require found.links_its_levels()
 
   var sections: List<Text> = [summary(found, local)]
@@ -22,8 +28,19 @@ pub fn write(found: Survey, local: Zone, with_overview: Bool = false) -> Text {
     )
   }
 
-  sections.push("Gatherings\n{gatherings_table(found, local)}")
-  sections.push("Corrections\n{corrections_table(found, local)}")
+  if by_gathering {
+    placed = Placement.of(found.corrections, found.gatherings)
+    sections.push("Gatherings\n{gatherings_with_corrections(found, placed.under, local)}")
+
+    // Every correction has to be listed, even if it happened in no gathering.
+    if not placed.outside.is_empty() {
+      sections.push("Corrections\n{corrections_table(placed.outside, found.empty, local)}")
+    }
+  } else {
+    sections.push("Gatherings\n{gatherings_table(found, local)}")
+    sections.push("Corrections\n{corrections_table(found.corrections, found.empty, local)}")
+  }
+
   sections.push("Sensors\n{sensor_tally(found, local)}")
   sections.join("\n")
 }
@@ -167,22 +184,40 @@ fn gatherings_table(found: Survey, local: Zone) -> Text {
   unicode.format_table(rows, [:left, :right, :right, :right])
 }
 
-fn corrections_table(found: Survey, local: Zone) -> Text {
-  if found.corrections.is_empty() { return "None.\n" }
+// The table is laid out first, so that the lines under its rows can't widen its columns.
+fn gatherings_with_corrections(found: Survey, under: [List<Correction>], local: Zone) -> Text {
+  laid_out = gatherings_table(found, local)
+  lines = laid_out.lines()
+  var text = "{lines[0]}\n"
+  for place, row in lines[1..] {
+    text.add("{row}\n")
+    for correction in under[place] {
+      when = exact_time(correction.crossing.at, local)
+      text.add("  {when}  {change(correction)}: {seen_then(correction, found.empty)}\n")
+    }
+  }
+
+  text
+}
+
+fn corrections_table(corrections: [Correction], empty: [Span], local: Zone) -> Text {
+  if corrections.is_empty() { return "None.\n" }
 
   var rows: List<List<Text>> = [["When", "Change", "The crossing seen then"]]
-  for correction in found.corrections {
-    seen = correction.crossing
-    reason = if stillness.is_during(found.empty, seen.at) {
-      "came while the room was known to be empty"
-    } else {
-      seen.doubt.description
-    }
-
-    rows.push([local.format("%a %F %T%.3f %Z", seen.at), change(correction), reason])
+  for correction in corrections {
+    when = exact_time(correction.crossing.at, local)
+    rows.push([when, change(correction), seen_then(correction, empty)])
   }
 
   unicode.format_table(rows, [])
+}
+
+fn seen_then(correction: Correction, empty: [Span]) -> Text {
+  if stillness.is_during(empty, correction.crossing.at) {
+    "came while the room was known to be empty"
+  } else {
+    correction.crossing.doubt.description
+  }
 }
 
 fn change(correction: Correction) -> Text {
@@ -222,6 +257,8 @@ fn sensor_tally(found: Survey, local: Zone) -> Text {
 }
 
 fn date_and_time(at: Moment, local: Zone) -> Text { local.format("%a %F %T %Z", at) }
+
+fn exact_time(at: Moment, local: Zone) -> Text { local.format("%a %F %T%.3f %Z", at) }
 
 fn between(span: Span, local: Zone) -> Text {
   "between {local.format("%T", span.start)} and {local.format("%T", span.end)}"
