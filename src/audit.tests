@@ -26,6 +26,37 @@ pub fn check_report(report: Str, told: Telling, capacity: Int, min_people: Int) 
   spells
 }
 
+// Matches the plain report's two tables by hand, and checks that --by-gathering does just that.
+pub fn check_by_gathering(report: Str, plain: Str, spells: [Spell]) {
+  [summary, gatherings, corrections, sensors] =
+    plain.split_text("\n\n") else panic("a report has four sections")
+  var matched = gatherings.lines()[..2].join("\n"), left = rows_in(corrections)
+  for index, spell in spells {
+    matched.add("\n{gatherings.lines()[index + 2]}")
+    for cells in left.filter(cells => spell.includes(cells[0])) {
+      matched.add("\n  {cells[0]}  {cells[1]}: {cells[2]}")
+    }
+
+    left.retain(cells => not spell.includes(cells[0]))
+  }
+
+  var sections = report.split_text("\n\n")
+  if not left.is_empty() {
+    rest = sections.remove(2)
+    expect rest.starts_with("Corrections\nWhen ")
+    expect rows_in(rest) == left
+  }
+
+  expect sections == [summary, matched, sensors]
+}
+
+// A story's times are whole milliseconds, so a correction's printed time is exact.
+fn Spell.includes(self, when: Str) -> Bool {
+  [_, date, clock, _] = when.words().list() else panic("a time has four words")
+  at = time.parse("{date}T{clock}Z") else panic("not a time")
+  @start <= at <= @start + @length
+}
+
 fn check_tally(sensors: Str, told: Telling) {
   entries = told.sightings.count(seen => seen.way is :entry).with_noun("entry", "entries")
   exits = told.sightings.count(seen => seen.way is :exit).with_noun("exit")

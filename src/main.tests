@@ -116,7 +116,7 @@ test "--by-gathering is in the help, and its lines go by the report's zone" with
   })
 }
 
-// Returns the story's report, once every figure in it has been checked.
+// Returns the story's report, once every figure in it has been checked, with --by-gathering too.
 fn audited_report(
   story: [Scene],
   capacity: Int,
@@ -124,9 +124,14 @@ fn audited_report(
   ends_stuck: Bool = false,
 ) -> Text {
   told = stories.tell(story, ends_stuck)
-  ran = run_command("--capacity {capacity} --min-people {min_people}", input: told.log)
+  options = "--capacity {capacity} --min-people {min_people}"
+  ran = run_command(options, input: told.log)
   expect ran.exit_code == 0 and ran.stderr.is_empty()
-  _ = audit.check_report(ran.stdout, told, capacity, min_people)
+  spells = audit.check_report(ran.stdout, told, capacity, min_people)
+
+  by_gathering = run_command("{options} --by-gathering", input: told.log)
+  expect by_gathering.exit_code == 0 and by_gathering.stderr.is_empty()
+  audit.check_by_gathering(by_gathering.stdout, ran.stdout, spells)
   ran.stdout
 }
 
