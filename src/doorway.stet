@@ -158,6 +158,8 @@ pub proof fn turnback_adds_nothing(before: [Event], visit: [Event], after: [Even
 
 pub fn Doorway.of(log: SensorLog) -> Doorway {
   claim in_time_order(result.crossings)
+  claim every crossing in result.crossings { log.events.any(event => event.at == crossing.at) }
+
   claim are_the_crossings(result.crossings, log.events)
   claim (result.blocked_since() is none) == is_left_clear(log.events)
   claim result.blocked_since() == opening_time(log.events)

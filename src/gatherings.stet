@@ -88,10 +88,19 @@ pub spec fn point_to_their_levels(found: [Gathering], levels: [Level], capacity:
   }
 }
 
+// One may start at the very moment that another ends.
+pub spec fn follow_in_turn(found: [Gathering]) -> Bool {
+  every i, gathering in found {
+    gathering.span.start <= gathering.span.end
+      and every j in 0..i { found[j].span.end <= gathering.span.start }
+  }
+}
+
 // A gathering is an unbroken spell with at least `min_people` inside. An overflow always is one.
 pub fn find(levels: [Level], capacity: Int, min_people: Int) -> List<Gathering> {
   claim are_the_gatherings(result, levels, capacity, min_people)
   claim point_to_their_levels(result, levels, capacity)
+  claim if head_count.follow_in_turn(levels) { follow_in_turn(result) }
 
   // All of the time above capacity is reported, and no other time is.
   claim result.sum(gathering => gathering.micros_above) == micros_over(levels, capacity)

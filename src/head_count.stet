@@ -25,6 +25,13 @@ pub spec fn run_between_crossings(
     }
 }
 
+pub spec fn follow_in_turn(all_levels: [Level]) -> Bool {
+  every i, level in all_levels {
+    level.span.start <= level.span.end
+      and every j in 0..i { all_levels[j].span.end <= level.span.start }
+  }
+}
+
 // Whether the crossings in `first..end` are just those after `empty[index - 1]` and before
 // `empty[index]`. The first stretch begins with the log, and the last one ends with it.
 spec fn is_stretch(crossings: [Crossing], empty: [Span], index: Int, first: Int, end: Int) -> Bool {

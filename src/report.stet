@@ -16,7 +16,7 @@ pub fn write(
   with_overview: Bool = false,
   by_gathering: Bool = false,
 ) -> Text {
-  proved require found.links_its_levels()
+  proved require found.links_its_levels() and gatherings.follow_in_turn(found.gatherings)
 
   var sections: List<Text> = [summary(found, local)]
   if with_overview {

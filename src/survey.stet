@@ -71,6 +71,7 @@ pub fn Survey.of(log: SensorLog, room: Room) -> Survey? {
       and survey.gatherings.sum(gathering => gathering.micros_above)
         == gatherings.micros_over(survey.levels, room.capacity)
       and survey.links_its_levels()
+      and gatherings.follow_in_turn(survey.gatherings)
   }
 
   // A gathering is trusted exactly when none of the five reasons applies, or else gives the first.
