@@ -72,8 +72,6 @@
 - A larger room keeps today's gatherings, each as trusted or uncertain as it is now.
 - The overview's counts of days and gatherings take commas, and its sizes and peaks don't. The lines
   below Room sizes say `1,200 people`, as the summary does.
-- A correction happened in a gathering if its time is from the gathering's start to its end, including
-  both, before rounding. If gatherings share that moment, it goes under the first, trusted or not.
 - The lines under a gathering keep the Corrections table's order and words. They aren't padded, and
   don't widen the Gatherings table. What's left of the Corrections table is as wide as its own rows.
 - If nothing was corrected, the Corrections section says `None.`, and `--by-gathering` leaves it out.

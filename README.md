@@ -43,10 +43,41 @@ The room was known to be empty 6 times.
 | `--min-people N` | How many people make a gathering, 2 by default. Raise it if a few lingerers join two prayers into one. |
 | `--still-for TIME` | How long a stillness shows that the room is empty, `20m` by default and at least `1m`. |
 | `--overview` | Also show when the room overflows, and how large it should be. |
+| `--by-gathering` | Show each gathering's corrections under its row. It works with `--overview` too. |
 
 With no file, it reads standard input. Times are shown in the machine's zone, or the one in `TZ`.
 It exits with 1 for a bad log, 2 for a bad option, file or zone, and 3 if it can't write the report.
 A closed pipe, as with `| head`, ends it quietly with 141.
+
+## Corrections by gathering
+
+    TZ=UTC tmp/roomfull --capacity 12 --by-gathering samples/monday.txt
+
+This moves each correction to a line under the gathering in which it happened, and changes no figure
+or warning:
+
+```
+Gatherings
+Began                         Lasted  Likely peak  Above capacity  Notes
+Mon 2027-01-04 06:00:38 UTC  16m 22s            9               -
+  Mon 2027-01-04 06:13:29.751 UTC  removed 1 entry: too quick for a person
+  Mon 2027-01-04 06:17:00.801 UTC  added 1 exit: slow enough to be several people
+Mon 2027-01-04 09:00:41 UTC  14m 00s            7               -
+  Mon 2027-01-04 09:00:41.358 UTC  added 1 entry: slow enough to be several people
+  Mon 2027-01-04 09:01:13.423 UTC  added 1 entry: slow enough to be several people
+Mon 2027-01-04 13:00:54 UTC  14m 39s            9               -
+Mon 2027-01-04 16:01:12 UTC  18m 33s           13         10m 32s  overflow between 16:04:31 and 16:15:04
+  Mon 2027-01-04 16:01:51.727 UTC  added 1 entry: slow enough to be several people
+Mon 2027-01-04 19:00:39 UTC  20m 31s           14         11m 12s  overflow between 19:05:45 and 19:16:57
+  Mon 2027-01-04 19:17:56.449 UTC  removed 1 exit: too quick for a person
+```
+
+A correction happened in a gathering if its time is from the gathering's start to its end, including
+both, before rounding. If gatherings share that moment, it goes under the first.
+
+**A correction that happened in no gathering stays in the Corrections section,** which goes only if none
+is left. Look there too when an overflow is questioned: a correction before a gathering, such as a first
+arrival who was removed, can still change its head count.
 
 ## The overview
 
@@ -191,6 +222,11 @@ they're printed (start at `Survey.of` in src/survey.stet):
 - People are said to have perhaps kept still in just the cases above, once each and in time order, with
   that time and number. It's never more people than the beams saw enter before and leave after.
 
+Proved of `--by-gathering`'s lists before they're printed (start at `Placement.of` in src/placement.stet):
+
+- Each correction is in exactly one list: that of the first gathering in which it happened, or the
+  Corrections section's if it happened in none. Each list keeps the corrections' order.
+
 Proved of the overview's figures before they're printed (start at `Overview.of` in src/overview.stet):
 
 - The weekdays, the hours with `Others`, and the row for today's capacity each add up to exactly the
@@ -213,6 +249,8 @@ Only tested:
 - Printing the report, and adding up its two totals. A test runs the command on generated stories,
   rebuilds the head count from the printed corrections, and checks each row and both totals against it.
   It works out every warning from the story too.
+- Printing each of `--by-gathering`'s lists in its place, and that the option changes no figure or
+  warning. The same test matches the plain report's two tables, and compares the reports.
 - The rest of the overview: which day and hour each moment falls in, the counts of days, the peaks, the
   ranking of hours, which sizes get a row, and that the rest of the report is unchanged. A slow model
   works out all three tables for generated stories, in UTC and four zones whose clocks change.
