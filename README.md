@@ -199,60 +199,68 @@ mean and range of 20 runs of four weeks (test/busy.py). Everyone in them keeps m
 
 ## What's proved, and what's tested
 
-Proved for every log that gets a report, from its events as they were read to the figures before
-they're printed (start at `Survey.of` in src/survey.stet):
+The proofs hold for every log that gets a report. They run from the events as they were read to the
+figures before they're rounded and printed. They don't say that the head count is the true one, and
+they take the log as it's written. So a turnback can still change the count if one of its lines is
+lost, or two are logged in the wrong order.
 
-- Nothing is counted until both beams are clear. A passage that ends on the other side is exactly one
-  crossing. One that ends where it began leaves the log with the same entries and exits, at the same
-  times, as if it had never happened.
-- The room is known to be empty in each long stillness, less 30 s at each end, and at no other time.
-  A repeated `still` after a crossing cuts a stillness short at the `still` before (see NOTES.md).
-  Two `still` lines that are far enough apart, with no motion or crossing between, always count.
-- The head count is a whole number, is never negative, and is zero throughout those times.
-- Before, between and after those times, a count that adds up is left alone, and any other has as few
-  people added or removed as possible. No entry is counted as an exit, or the other way around.
+Proved of the head count and the warnings (start at `Survey.of` in src/survey.stet):
+
+- Nothing is counted until both beams are clear. A passage through the beams that ends on the other side
+  is exactly one crossing. One that ends where it began adds no crossing, and changes no other's time or
+  direction.
+- The room is known to be empty in each stillness of at least `--still-for`, less 30 s at each end, and
+  at no other time. If `still` is repeated after a crossing, the stillness ends at the `still` before that
+  crossing, and a new one begins. A crossing in its first 30 s doesn't do this.
+- If two `still` lines are at least `--still-for` apart, with no motion or crossing between them, nothing
+  else in the log undoes that empty time.
+- The head count is a whole number, is never negative, and is zero whenever the room is known to be empty.
+- In each stretch, a count that adds up is left alone, and any other has as few people added or removed
+  as possible. No entry is counted as an exit, or the other way around.
 - The list of corrections has just the crossings that weren't counted as one person, once each and
   in order, with the number that each was counted as.
-- Each unbroken spell with enough people is one gathering. Its peak is the highest head count within
-  it, and its time above capacity is its own. Those times add up to exactly the time that the head
-  count was above capacity.
-- The blockages are just the passages of a minute or more, and one that never ends.
+- Each unbroken spell with at least `--min-people` inside, or more than the capacity, is one gathering.
+  Its peak and its time above capacity are those of the head count during that spell. Together, the
+  gatherings have exactly the time that the head count was above capacity.
+- The blockages are just the passages of a minute or more, and any that never ends.
 - A gathering is trusted exactly when none of the five reasons above applies, and otherwise has the
   first that does. None is trusted if it overlaps a minute in which the beams were never both clear.
-- People are said to have perhaps kept still in just the cases above, once each and in time order, with
-  that time and number. It's never more people than the beams saw enter before and leave after.
+  Sorting the gatherings into the trusted and uncertain totals, here and in the overview, is only tested.
+- The warning that people may have been keeping still is given just when "The warnings" says, once
+  each and in time order, with the right time and number. That number is never more than the beams saw
+  enter before and leave after.
 
-Proved of `--by-gathering`'s lists before they're printed (start at `Placement.of` in src/placement.stet):
+Proved of `--by-gathering` (start at `Placement.of` in src/placement.stet):
 
-- Each correction is in exactly one list: that of the first gathering in which it happened, or the
-  Corrections section's if it happened in none. Each list keeps the corrections' order.
+- Each correction is placed exactly once: under the first gathering in which it happened, or in the
+  Corrections section if it happened in none. In each place, the corrections keep their order.
 
-Proved of the overview's figures before they're printed (start at `Overview.of` in src/overview.stet):
+Proved of the overview (start at `Overview.of` in src/overview.stet):
 
 - The weekdays, the hours with `Others`, and the row for today's capacity each add up to exactly the
   summary's time above capacity, trusted and uncertain apart.
 - The room sizes ascend from today's, and a larger one never has more overflow days, gatherings above,
   trusted time or uncertain time.
-- Both needed sizes are the smallest, from today's capacity up, that overflow on at most a twentieth of
-  the covered days. Finding each overflow's dates and counting the covered days are only tested.
+- Each needed size, with and without the uncertain gatherings, is the smallest from today's capacity up
+  that overflows on at most one covered day in twenty. Only that choice is proved. What it's made from
+  is only tested: each overflow's head count and dates, and the number of covered days.
 
-The proofs don't say that the head count is the true one, or that the command always finishes
-without a crash. Indexes and overflow are checked at run time, and so is that each head count in the
-overview runs forward and lies within the log. The proofs take the log as it's written, so a turnback
-can still change the count if one of its lines is lost, or two are logged in the wrong order.
+It isn't proved that the command always finishes without a crash. Some things are checked as it runs,
+and would stop it: a position outside a list, a number that's too large, or a time in the overview that
+runs backward or lies outside the log.
 
 Only tested:
 
-- Reading the log and the options, judging each crossing's doubt, and the tallies of turnbacks and
-  repeated signals.
+- Reading the log and the options, judging each crossing's doubt, and the tallies under Sensors.
 - That the corrections fall on the most doubtful crossings, by comparison with a slow search.
-- Printing the report, and adding up its two totals. A test runs the command on generated stories,
+- Printing the report, and working out its two totals. A test runs the command on generated stories,
   rebuilds the head count from the printed corrections, and checks each row and both totals against it.
   It works out every warning from the story too.
-- Printing each of `--by-gathering`'s lists in its place, and that the option changes no figure or
-  warning. The same test matches the plain report's two tables, and compares the reports.
+- Printing each correction in its place with `--by-gathering`, and that the option changes no figure or
+  warning. The same test compares the reports with and without it.
 - The rest of the overview: which day and hour each moment falls in, the counts of days, the peaks, the
-  ranking of hours, which sizes get a row, and that the rest of the report is unchanged. A slow model
-  works out all three tables for generated stories, in UTC and four zones whose clocks change.
+  ranking of hours, which sizes get a row, `Gatherings above`, the larger rooms' times, and that the rest
+  of the report is unchanged. A slow model works out all three tables for generated stories, in UTC and
+  four zones whose clocks change.
 - Accuracy, as in the table above. With a perfect counter, the busy room's time above capacity and
   highest peak are exact.

@@ -52,4 +52,4 @@ Three slips, made together in a scratch copy, left all 147 claims proved:
 - `Gatherings above` also counted a peak that equals the size.
 - The summary's trusted total took in uncertain gatherings.
 
-The committed code has none of them. README.md should name these three jobs as only tested.
+The committed code has none of them. README.md now names these three jobs as only tested.
