@@ -153,14 +153,14 @@ fn spells_in(told: Telling, counts: [Int], capacity: Int, min_people: Int) -> Li
       length: run[run.size - 1].end - run[0].start,
       peak,
       over: run.filter(step => step.people > capacity),
-      caveat: caveat(run, told),
+      caveat: caveat(run, told, counts),
     })
   }
 
   spells
 }
 
-fn caveat(run: [Step], told: Telling) -> Text? {
+fn caveat(run: [Step], told: Telling, counts: [Int]) -> Text? {
   first =
     told.empty_after.last_where(index => index < run[0].index) else return "not known empty before"
   end = told.empty_after.first_where(index => index > run[0].index)
@@ -168,7 +168,24 @@ fn caveat(run: [Step], told: Telling) -> Text? {
   if run.any(step => step.end - step.start > 1h) { return "no crossing for over an hour" }
   if is_near_blockage(told, run[0].start, run[run.size - 1].end) { return "doorway blocked" }
   if stretch(told, first, end).size > 500 { return "over 500 crossings between empty times" }
+  if amount_corrected(told, counts, first, end) >= 10 {
+    return "10 or more crossings added or removed"
+  }
+
   none
+}
+
+// How many crossings were added or removed in a stretch.
+fn amount_corrected(told: Telling, counts: [Int], first: Int, end: Int) -> Int {
+  var amount = 0
+  for index in first..end {
+    seen = told.sightings[index]
+    if not seen.is_in_empty_room {
+      amount += (counts[index + 1] - counts[index] - seen.way.sign).abs()
+    }
+  }
+
+  amount
 }
 
 fn is_near_blockage(told: Telling, start: Moment, end: Moment) -> Bool {

@@ -2,7 +2,7 @@
 import server/scenarios { CommandResult, run_command }
 import ./audit
 import ./overview_audit
-import ./stories { Few, Obstacle, Scene, Story, Way }
+import ./stories { Few, Gait, Obstacle, Scene, Story, Way }
 
 // Two people come in together after a first, a fourth looks in and backs out, and three leave.
 // Later something trips the beams of the empty room.
@@ -201,6 +201,21 @@ test "everyone who may have kept still is pointed out, and nobody else" (prayers
   with_tool(() => {
     _ = audited_report(story, capacity: 4)
     _ = audited_report(emptied + story + emptied, capacity: 4)
+  })
+}
+
+// Rushes seldom add up, so a stretch of them has anything from no corrections to dozens.
+type Rush { way: Way, gait: Gait, people: Congregation, afterward: Aside }
+type Rushes = List<Rush> where it.size <= 8
+
+test "a stretch is judged by how much was added and removed in it" (rushes: Rushes, capacity: Few)
+    with scenarios {
+  story = rushes.flat_map(
+    rush => [Scene.group(rush.way, rush.gait, 1)].repeat(rush.people) + rush.afterward
+  )
+  with_tool(() => {
+    _ = audited_report(story, capacity)
+    _ = audited_report(emptied + story + emptied, capacity)
   })
 }
 
