@@ -15,7 +15,7 @@
 4. Every added or removed crossing is listed exactly once, with or without `--by-gathering`.
 5. No more is corrected than has to be, and the most doubtful crossings are corrected first.
 6. The time above capacity is just the time when the head count was above it. A full room isn't over.
-7. A gathering is trusted exactly when none of README.md's five reasons applies.
+7. A gathering is trusted exactly when none of README.md's six reasons applies.
 8. A warning changes no head count or correction, and no gathering's times or peak.
 9. Before rounding, the overview's weekdays, its hours with `Others`, and its row for today's capacity
    each add up to exactly the summary's time above capacity, trusted and uncertain apart.

@@ -139,7 +139,7 @@ both at once. `still` marks when motion stopped, and may be repeated to show tha
 A *stretch* is the time between two neighboring known empty times, or between one and the log's start
 or end. Its crossings are the entries and exits that the beams saw then, before correction.
 
-A gathering is *uncertain*, and is totaled apart, if one of these five reasons applies. Its row gives
+A gathering is *uncertain*, and is totaled apart, if one of these six reasons applies. Its row gives
 only the first. Any other gathering is *trusted*.
 
 | The note | When it's given | What you can do |
@@ -149,6 +149,7 @@ only the first. Any other gathering is *trusted*.
 | `no crossing for over an hour` | The counter may have been off during the gathering. | Check that it had power. |
 | `doorway blocked` | A blockage overlaps the gathering, or is ten minutes or less from its start or end. A blockage is a minute or more without both beams clear, or a beam that never clears. | Find its time under Sensors. Keep luggage out of the doorway, ask people to leave gaps, and have the beams checked if nothing was there. |
 | `over 500 crossings between empty times` | The gathering's stretch has more than 500 crossings, even if they add up. A busy room may have no trusted gatherings. | If people don't keep still for long, try a shorter `--still-for`, such as `5m`, which finds more empty times. Otherwise count a few prayers by hand. |
+| `10 or more crossings added or removed` | The gathering's stretch has that many. Additions and removals don't cancel, and `added 2 entries` counts as two. | Read that stretch's corrections, and check that the counter had power and a clear view. In a busy room, try a shorter `--still-for`. |
 
 The summary may also end with lines like this one, which make no gathering uncertain:
 
@@ -182,12 +183,12 @@ These are the results of simulations with five prayers a day. It hasn't been tri
 | The simulated room | `--still-for` | True time above capacity that's reported | Gatherings that are trusted | Reported time above capacity that's trusted | Runs with a trusted false overflow |
 |-|-|-|-|-|-|
 | Empty between all prayers, with pairs, swinging bags and misses | `20m` | 85% | 99% | 99% | not measured |
-| 150 lone visitors a day from 05:00 to 23:00, and 3% of crossings missed | `20m` | 104% (103% to 107%) | 100% | 100% | 7 of 20, by up to 2 people |
+| 150 lone visitors a day from 05:00 to 23:00, and 3% of crossings missed | `20m` | 104% (103% to 107%) | 99% (92% to 100%) | 99% (90% to 100%) | 7 of 20, by up to 2 people |
 | | `5m` | 99% (98% to 102%) | 100% | 100% | 1 of 20, by 1 |
 | The same, with 300 visitors | `20m` | 113% (108% to 117%) | 4% (0% to 13%) | 2% (0% to 8%) | none |
 | | `5m` | 102% (98% to 105%) | 98% (92% to 100%) | 97% (91% to 100%) | 6 of 20, by up to 3 |
-| The same, with 300 visitors around the clock | `20m` | 153% (116% to 401%) | 19% (8% to 30%) | 7% (2% to 12%) | none |
-| | `5m` | 100% (99% to 104%) | 100% | 100% | 6 of 20, by 1 |
+| The same, with 300 visitors around the clock | `20m` | 153% (116% to 401%) | 18% (8% to 30%) | 7% (2% to 12%) | none |
+| | `5m` | 100% (99% to 104%) | 100% (98% to 100%) | 100% (98% to 100%) | 6 of 20, by 1 |
 
 The reported time is the trusted and uncertain totals together. For the last column, the capacity is
 set to each run's true peak.
@@ -223,7 +224,7 @@ Proved of the head count and the warnings (start at `Survey.of` in src/survey.st
   Its peak and its time above capacity are those of the head count during that spell. Together, the
   gatherings have exactly the time that the head count was above capacity.
 - The blockages are just the passages of a minute or more, and any that never ends.
-- A gathering is trusted exactly when none of the five reasons above applies, and otherwise has the
+- A gathering is trusted exactly when none of the six reasons above applies, and otherwise has the
   first that does. None is trusted if it overlaps a minute in which the beams were never both clear.
   Sorting the gatherings into the trusted and uncertain totals, here and in the overview, is only tested.
 - The warning that people may have been keeping still is given just when "The warnings" says, once

@@ -178,6 +178,7 @@ pub table Caveat   | description: Str {
   long_lull        | "no crossing for over an hour"
   blocked_doorway  | "doorway blocked"
   busy_stretch     | "over 500 crossings between empty times"
+  much_corrected   | "10 or more crossings added or removed"
 }
 
 // If the counter loses power, a crowd seems to stay until it's back.
@@ -197,7 +198,8 @@ pub fn Gathering.caveat(self, empty: [Span], door: Doorway, stretch: Stretch) ->
         and empty.any(span => @span.end <= span.start)
         and @longest_lull <= 1h
         and not door.is_blocked_between(@span.start - 10m, @span.end + 10m)
-        and stretch.entries + stretch.exits <= 500)
+        and stretch.entries + stretch.exits <= 500
+        and stretch.corrected < 10)
   }
 
   if not (empty.first() is some(first) and first.end <= @span.start) { return :not_empty_before }
@@ -207,5 +209,6 @@ pub fn Gathering.caveat(self, empty: [Span], door: Doorway, stretch: Stretch) ->
     return :blocked_doorway
   }
 
-  if stretch.crossings() > most_trusted_crossings { :busy_stretch } else { none }
+  if stretch.crossings() > most_trusted_crossings { return :busy_stretch }
+  if stretch.corrected >= stretches.heavy_correction { :much_corrected } else { none }
 }

@@ -11,6 +11,15 @@ pub data Level { span: Span, people: Int }
 // A crossing that was counted as `people` and not as one person. Zero means that it was removed.
 pub data Correction { crossing: Crossing, people: Int }
 
+// How many crossings it adds or removes.
+pub fn Correction.amount(self) -> Int { (@people - 1).abs() }
+
+pub spec fn are_in_time_order(listed: [Correction]) -> Bool {
+  every i in 0..listed.size {
+    every j in 0..i { listed[j].crossing.at <= listed[i].crossing.at }
+  }
+}
+
 // Whether there's one level before each crossing and one after the last, and they fill the period.
 pub spec fn run_between_crossings(
   all_levels: [Level],
@@ -179,6 +188,7 @@ pub spec fn are_the_corrections(
 pub fn corrections(crossings: [Crossing], corrected: [Level]) -> List<Correction> {
   require corrected.size == crossings.size + 1
   claim are_the_corrections(result, crossings, counts_in(corrected))
+  claim if in_time_order(crossings) { are_in_time_order(result) }
 
   // Every crossing either moves the head count by one person, or is listed with how far it does.
   claim every k, crossing in crossings {

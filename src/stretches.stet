@@ -1,8 +1,16 @@
-// What the beams saw between one known empty time and the next, before any correction.
+// What the beams saw between one known empty time and the next, and how much of it was corrected.
 import ./doorway { Crossing, in_time_order }
+import ./head_count { Correction }
 import ./stillness { Span, are_apart_and_in_order }
 
-pub data Stretch { entries: Size, exits: Size }
+pub data Stretch {
+  entries: Size,  // These two are before any correction.
+  exits: Size,
+  corrected: Int = 0,  // How many crossings were added or removed.
+}
+
+// This many corrections are taken for a fault of the counter, and fewer for drift.
+pub const heavy_correction = 10
 
 pub fn Stretch.crossings(self) -> Int { @entries + @exits }
 
@@ -16,17 +24,34 @@ pub spec fn is_within(at: Moment, empty: [Span], index: Int) -> Bool {
     and (index == empty.size or at < empty[index].start)
 }
 
-pub spec fn are_the_stretches(found: [Stretch], crossings: [Crossing], empty: [Span]) -> Bool {
+// Additions and removals don't cancel, and each person who is added counts.
+pub spec fn amount_of(corrections: [Correction]) -> Int {
+  corrections.sum(listed => (listed.people - 1).abs())
+}
+
+pub spec fn are_the_stretches(
+  found: [Stretch],
+  crossings: [Crossing],
+  corrections: [Correction],
+  empty: [Span],
+) -> Bool {
   found.size == empty.size + 1 and every index, stretch in found {
     own = crossings.filter(seen => is_within(seen.at, empty, index))
     stretch.entries == own.count(seen => seen.direction is :entry)
       and stretch.exits == own.count(seen => seen.direction is :exit)
+      and stretch.corrected
+        == amount_of(corrections.filter(listed => is_within(listed.crossing.at, empty, index)))
   }
 }
 
 // How many crossings are on the same side of every empty time as `at` is.
 pub spec fn crossings_around(at: Moment, crossings: [Crossing], empty: [Span]) -> Int {
   crossings.count(seen => are_in_one_stretch(at, seen.at, empty))
+}
+
+// How many crossings were added or removed there.
+pub spec fn corrected_around(at: Moment, corrections: [Correction], empty: [Span]) -> Int {
+  amount_of(corrections.filter(listed => are_in_one_stretch(at, listed.crossing.at, empty)))
 }
 
 spec fn are_in_one_stretch(at: Moment, other: Moment, empty: [Span]) -> Bool {
@@ -36,27 +61,35 @@ spec fn are_in_one_stretch(at: Moment, other: Moment, empty: [Span]) -> Bool {
 }
 
 // Returns the stretch before each empty time, and then the one after the last.
-pub fn find(crossings: [Crossing], empty: [Span]) -> List<Stretch> {
-  proved require in_time_order(crossings) and are_apart_and_in_order(empty)
-  claim are_the_stretches(result, crossings, empty)
+pub fn find(crossings: [Crossing], corrections: [Correction], empty: [Span]) -> List<Stretch> {
+  proved require in_time_order(crossings) and head_count.are_in_time_order(corrections)
+  proved require are_apart_and_in_order(empty)
+  claim are_the_stretches(result, crossings, corrections, empty)
 
   List.filled_by(empty.size + 1, index => {
-    own = crossings_within(crossings, empty, index)
+    own = within(crossings, seen => seen.at, empty, index)
+    listed = within(corrections, each => each.crossing.at, empty, index)
     Stretch {
       entries: own.count(seen => seen.direction is :entry),
       exits: own.count(seen => seen.direction is :exit),
+      corrected: listed.sum(each => each.amount()),
     }
   })
 }
 
-fn crossings_within(crossings: [Crossing], empty: [Span], index: Int) -> [Crossing] {
-  proved require in_time_order(crossings) and are_apart_and_in_order(empty)
-  require 0 <= index <= empty.size
-  claim result == crossings.filter(seen => is_within(seen.at, empty, index))
+// Returns the items that are in one stretch.
+fn within<T: Equal>(items: [T], time_of: fn(T) -> Moment, empty: [Span], index: Int) -> [T] {
+  proved require every i in 0..items.size {
+    every j in 0..i { time_of(items[j]) <= time_of(items[i]) }
+  }
 
-  first = crossings.partition_point(seen => index > 0 and seen.at <= empty[index - 1].end)
-  end = crossings.partition_point(seen => index == empty.size or seen.at < empty[index].start)
-  crossings[first..end]
+  proved require are_apart_and_in_order(empty)
+  require 0 <= index <= empty.size
+  claim result == items.filter(item => is_within(time_of(item), empty, index))
+
+  first = items.partition_point(item => index > 0 and time_of(item) <= empty[index - 1].end)
+  end = items.partition_point(item => index == empty.size or time_of(item) < empty[index].start)
+  items[first..end]
 }
 
 // People who came in before a known empty time and left after it, so they may have been there.
@@ -105,9 +138,10 @@ pub proof fn no_crowd_is_made_up(
   crowds: [StillCrowd],
   found: [Stretch],
   crossings: [Crossing],
+  corrections: [Correction],
   empty: [Span],
 ) {
-  require are_apart_and_in_order(empty) and are_the_stretches(found, crossings, empty)
+  require are_apart_and_in_order(empty) and are_the_stretches(found, crossings, corrections, empty)
   require are_the_still_crowds(crowds, found, empty)
   claim every crowd in crowds {
     crowd.people <= entries_before(crowd.since, crossings)

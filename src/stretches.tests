@@ -9,13 +9,13 @@ fn crossings_at(seconds: [Int], direction: Direction) -> List<Crossing> {
 }
 
 test "a log that's never known to be empty is one stretch" {
-  expect find([], []) == [Stretch { entries: 0, exits: 0 }]
-  expect find(crossings_at([1, 1], :exit), []) == [Stretch { entries: 0, exits: 2 }]
+  expect find([], [], []) == [Stretch { entries: 0, exits: 0 }]
+  expect find(crossings_at([1, 1], :exit), [], []) == [Stretch { entries: 0, exits: 2 }]
 }
 
 test "a crossing in an empty room is in no stretch, even at its very ends" {
   crossings = crossings_at([9, 10, 15, 20, 21], :entry) + crossings_at([29, 30, 31, 32], :exit)
-  expect find(crossings, [span(10, 20), span(30, 30)]) == [
+  expect find(crossings, [], [span(10, 20), span(30, 30)]) == [
     Stretch { entries: 1, exits: 0 },
     Stretch { entries: 1, exits: 1 },
     Stretch { entries: 0, exits: 2 },
@@ -26,5 +26,5 @@ test "one latecomer between two stillnesses keeps them apart, so neither has a c
   crossings =
     crossings_at([1, 2, 3, 4, 5, 25], :entry) + crossings_at([41, 42, 43, 44, 45, 46], :exit)
   empty = [span(10, 20), span(30, 40)]
-  expect still_crowds(find(crossings, empty), empty).is_empty()
+  expect still_crowds(find(crossings, [], empty), empty).is_empty()
 }

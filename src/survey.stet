@@ -37,7 +37,9 @@ pub fn Survey.of(log: SensorLog, room: Room) -> Survey? {
       and stillness.are_the_empty_times(
         survey.empty, log.events, survey.doorway.crossings, room.still_for,
       )
-      and stretches.are_the_stretches(survey.stretches, survey.doorway.crossings, survey.empty)
+      and stretches.are_the_stretches(
+        survey.stretches, survey.doorway.crossings, survey.corrections, survey.empty,
+      )
       and head_count.run_between_crossings(survey.levels, survey.period, survey.doorway.crossings)
   }
 
@@ -74,7 +76,7 @@ pub fn Survey.of(log: SensorLog, room: Room) -> Survey? {
       and gatherings.follow_in_turn(survey.gatherings)
   }
 
-  // A gathering is trusted exactly when none of the five reasons applies, or else gives the first.
+  // A gathering is trusted exactly when none of the six reasons applies, or else gives the first.
   claim if result is some(survey) {
     every gathering in survey.gatherings {
       survey.caveat(gathering) == survey.first_reason(gathering)
@@ -104,9 +106,9 @@ pub fn Survey.of(log: SensorLog, room: Room) -> Survey? {
   period = Span { start: (try log.events.first()).at, end: (try log.events.last()).at }
   door = Doorway.of(log)
   empty = stillness.known_empty(log, door.crossings, room.still_for)
-  tallies = stretches.find(door.crossings, empty)
   levels = head_count.levels(period, door.crossings, empty)
   corrections = head_count.corrections(door.crossings, levels)
+  tallies = stretches.find(door.crossings, corrections, empty)
   found = gatherings.find(levels, room.capacity, room.min_people)
   Survey {
     room,
@@ -133,6 +135,7 @@ spec fn Survey.first_reason(self, gathering: Gathering) -> Caveat? {
   }
 
   if stretches.crossings_around(start, @doorway.crossings, @empty) > 500 { return :busy_stretch }
+  if stretches.corrected_around(start, @corrections, @empty) >= 10 { return :much_corrected }
   none
 }
 
@@ -143,7 +146,7 @@ pub spec fn Survey.links_its_levels(self) -> Bool {
 spec fn Survey.is_consistent(self) -> Bool {
   stillness.are_apart_and_in_order(@empty)
     and doorway.follow_in_turn(@doorway.blockages)
-    and stretches.are_the_stretches(@stretches, @doorway.crossings, @empty)
+    and stretches.are_the_stretches(@stretches, @doorway.crossings, @corrections, @empty)
 }
 
 // Returns none if the gathering can be trusted.
@@ -153,7 +156,9 @@ pub fn Survey.caveat(self, gathering: Gathering) -> Caveat? {
   index = @empty.partition_point(span => span.end <= gathering.span.start)
   prove if @is_consistent() {
     @stretches[index].crossings()
-      == stretches.crossings_around(gathering.span.start, @doorway.crossings, @empty)
+        == stretches.crossings_around(gathering.span.start, @doorway.crossings, @empty)
+      and @stretches[index].corrected
+        == stretches.corrected_around(gathering.span.start, @corrections, @empty)
   }
 
   gathering.caveat(@empty, @doorway, @stretches[index])

@@ -148,9 +148,9 @@ def check_faulty_counter(visitors, hours, highest_mean, percent_trusted, false_o
 def main():
     # The last two columns each have the figure by default, and then with the short stillness.
     for visitors, hours, highest_mean, percent_trusted, false_overflows in [
-        (150, (5, 23), 1.05, [100, 100], [[1, 1, 1, 1, 2, 2, 2], [1]]),
+        (150, (5, 23), 1.05, [99, 100], [[1, 1, 1, 1, 2, 2, 2], [1]]),
         (300, (5, 23), 1.15, [4, 98], [[], [1, 1, 1, 1, 1, 3]]),
-        (300, (0, 24), 1.55, [19, 100], [[], [1, 1, 1, 1, 1, 1]]),
+        (300, (0, 24), 1.55, [18, 100], [[], [1, 1, 1, 1, 1, 1]]),
     ]:
         check_perfect_counter(visitors, hours)
         check_faulty_counter(visitors, hours, highest_mean, percent_trusted, false_overflows)
