@@ -4,10 +4,15 @@ import ./log_lines { Line, beams, enters, leaves, log_of, motion, still }
 import ./report
 import ./survey { Room, Survey }
 
-fn report_of(capacity: Int, parts: [List<Line>], with_overview: Bool = false) -> Text {
+fn report_of(
+  capacity: Int,
+  parts: [List<Line>],
+  with_overview: Bool = false,
+  by_gathering: Bool = false,
+) -> Text {
   room = Room { capacity, min_people: 2, still_for: 20m }
   found = Survey.of(log_of(parts), room) else panic("the log has events")
-  report.write(found, Zone.new_utc(), with_overview)
+  report.write(found, Zone.new_utc(), with_overview, by_gathering)
 }
 
 fn still_until_evening(from: Str) -> List<Line> {
@@ -25,9 +30,63 @@ test "nine corrections are trusted, but not the ten exits that a power cut hid" 
     beams("13:05:00", leaves, 10),
     still_until_evening("13:06:35"),
   ]
-  printed = report_of(12, parts, with_overview: true)
-  expect printed.contains("Above capacity: 1 of 1 gathering, for 19m 50s in all.")
-  expect printed.contains("13:05:30; uncertain: 10 or more crossings added or removed\n")
+  expect report_of(12, parts, with_overview: true) == """
+    From Mon 2027-01-04 08:00:00 UTC to Mon 2027-01-04 20:00:00 UTC
+    Capacity: 12 people
+    Above capacity: 1 of 1 gathering, for 19m 50s in all. Highest likely peak: 18.
+    Uncertain, so counted apart: 1 gathering, with 1 above capacity, for 20m 10s in all. Highest likely peak: 20.
+    10 crossings were added or removed between Mon 2027-01-04 12:00:00 UTC and Mon 2027-01-04 13:06:30 UTC, so a gathering may be wrong or missing.
+
+    Days of the week
+    Day  Overflow days  Likely peak  Above capacity  Uncertain
+    Mon         1 of 1           18         19m 50s    20m 10s
+
+    Worst hours
+    Hour       Overflow days  Likely peak  Above capacity  Uncertain
+    Mon 09:00         1 of 1           18         19m 50s          -
+    Mon 12:00         0 of 1            -               -    14m 40s
+    Mon 13:00         0 of 1            -               -     5m 30s
+
+    Room sizes
+    Capacity  Overflow days  Gatherings above  Above capacity  Uncertain
+    12               1 of 1                 1         19m 50s    20m 10s
+    15               1 of 1                 1         19m 10s    19m 30s
+    18               0 of 1                 0               -    18m 40s
+    For at most one overflow day in twenty, the room must hold 18 people.
+    For at most one overflow day in twenty, counting uncertain gatherings, the room must hold 20 people.
+
+    Gatherings
+    Began                            Lasted  Likely peak  Above capacity  Notes
+    Mon 2027-01-04 09:00:00 UTC     22m 40s           18         19m 50s  overflow between 09:01:00 and 09:20:50
+    Mon 2027-01-04 12:00:10 UTC  1h 06m 20s           20         20m 10s  overflow between 12:45:20 and 13:05:30; uncertain: 10 or more crossings added or removed
+
+    Corrections
+    When                             Change         The crossing seen then
+    Mon 2027-01-04 09:00:00.000 UTC  added 1 entry  slow enough to be several people
+    Mon 2027-01-04 09:00:10.000 UTC  added 1 entry  slow enough to be several people
+    Mon 2027-01-04 09:00:20.000 UTC  added 1 entry  slow enough to be several people
+    Mon 2027-01-04 09:00:30.000 UTC  added 1 entry  slow enough to be several people
+    Mon 2027-01-04 09:00:40.000 UTC  added 1 entry  slow enough to be several people
+    Mon 2027-01-04 09:00:50.000 UTC  added 1 entry  slow enough to be several people
+    Mon 2027-01-04 09:01:00.000 UTC  added 1 entry  slow enough to be several people
+    Mon 2027-01-04 09:01:10.000 UTC  added 1 entry  slow enough to be several people
+    Mon 2027-01-04 09:01:20.000 UTC  added 1 entry  slow enough to be several people
+    Mon 2027-01-04 13:05:00.000 UTC  added 1 exit   looked clean
+    Mon 2027-01-04 13:05:10.000 UTC  added 1 exit   looked clean
+    Mon 2027-01-04 13:05:20.000 UTC  added 1 exit   looked clean
+    Mon 2027-01-04 13:05:30.000 UTC  added 1 exit   looked clean
+    Mon 2027-01-04 13:05:40.000 UTC  added 1 exit   looked clean
+    Mon 2027-01-04 13:05:50.000 UTC  added 1 exit   looked clean
+    Mon 2027-01-04 13:06:00.000 UTC  added 1 exit   looked clean
+    Mon 2027-01-04 13:06:10.000 UTC  added 1 exit   looked clean
+    Mon 2027-01-04 13:06:20.000 UTC  added 1 exit   looked clean
+    Mon 2027-01-04 13:06:30.000 UTC  added 1 exit   looked clean
+
+    Sensors
+    The beams saw 29 entries, 28 exits and 0 turnbacks.
+    The room was known to be empty 3 times.
+
+    """
 }
 
 test "additions and removals count together, against the whole stretch, as its last reason" {
@@ -41,7 +100,112 @@ test "additions and removals count together, against the whole stretch, as its l
     beams("13:00:00", leaves, 7),
     still_until_evening("13:01:05"),
   ]
-  printed = report_of(6, parts)
-  expect printed.contains("12:10:50; uncertain: doorway blocked\n")
-  expect printed.contains("13:00:00; uncertain: 10 or more crossings added or removed\n")
+  expect report_of(6, parts) == """
+    From Mon 2027-01-04 08:00:00 UTC to Mon 2027-01-04 20:00:00 UTC
+    Capacity: 6 people
+    Uncertain, so counted apart: 2 gatherings, with 2 above capacity, for 29m 30s in all. Highest likely peak: 12.
+    10 crossings were added or removed between Mon 2027-01-04 12:00:00 UTC and Mon 2027-01-04 13:01:00 UTC, so a gathering may be wrong or missing.
+
+    Gatherings
+    Began                         Lasted  Likely peak  Above capacity  Notes
+    Mon 2027-01-04 12:00:00 UTC  11m 40s           12         10m 30s  overflow between 12:00:20 and 12:10:50; uncertain: doorway blocked
+    Mon 2027-01-04 12:40:10 UTC  20m 40s            7         19m 00s  overflow between 12:41:00 and 13:00:00; uncertain: 10 or more crossings added or removed
+
+    Corrections
+    When                             Change           The crossing seen then
+    Mon 2027-01-04 12:00:00.000 UTC  added 2 entries  slow enough to be several people
+    Mon 2027-01-04 12:00:10.000 UTC  added 2 entries  slow enough to be several people
+    Mon 2027-01-04 12:00:20.000 UTC  added 2 entries  slow enough to be several people
+    Mon 2027-01-04 12:00:30.000 UTC  added 2 entries  slow enough to be several people
+    Mon 2027-01-04 12:45:00.000 UTC  removed 1 entry  too quick for a person
+    Mon 2027-01-04 12:45:10.000 UTC  removed 1 entry  too quick for a person
+
+    Sensors
+    The beams saw 13 entries, 19 exits and 1 turnback.
+    The doorway was blocked for 1m 00s from Mon 2027-01-04 12:05:00 UTC.
+    The room was known to be empty 2 times.
+
+    """
+}
+
+test "a gathering that left past a suitcase is pointed out, though it vanished" {
+  parts = [
+    still("08:00:00", "11:59:55"),
+    beams("12:00:00", enters, 15),
+    beams("12:25:00", "Oo", pace: 6m),
+    still("12:25:05", "17:59:55"),
+    beams("18:00:00", enters, 2),
+    beams("18:01:00", enters, pace: 700ms),
+    beams("18:20:00", leaves, 4),
+    still_until_evening("18:20:35"),
+  ]
+  expect report_of(12, parts, by_gathering: true) == """
+    From Mon 2027-01-04 08:00:00 UTC to Mon 2027-01-04 20:00:00 UTC
+    Capacity: 12 people
+    Above capacity: 0 of 1 gathering, for 0s in all. Highest likely peak: 4.
+    15 crossings were added or removed between Mon 2027-01-04 12:00:00 UTC and Mon 2027-01-04 12:02:20 UTC, so a gathering may be wrong or missing.
+
+    Gatherings
+    Began                         Lasted  Likely peak  Above capacity  Notes
+    Mon 2027-01-04 18:00:10 UTC  20m 10s            4               -
+      Mon 2027-01-04 18:01:00.000 UTC  added 1 entry: slow enough to be several people
+
+    Corrections
+    When                             Change           The crossing seen then
+    Mon 2027-01-04 12:00:00.000 UTC  removed 1 entry  looked clean
+    Mon 2027-01-04 12:00:10.000 UTC  removed 1 entry  looked clean
+    Mon 2027-01-04 12:00:20.000 UTC  removed 1 entry  looked clean
+    Mon 2027-01-04 12:00:30.000 UTC  removed 1 entry  looked clean
+    Mon 2027-01-04 12:00:40.000 UTC  removed 1 entry  looked clean
+    Mon 2027-01-04 12:00:50.000 UTC  removed 1 entry  looked clean
+    Mon 2027-01-04 12:01:00.000 UTC  removed 1 entry  looked clean
+    Mon 2027-01-04 12:01:10.000 UTC  removed 1 entry  looked clean
+    Mon 2027-01-04 12:01:20.000 UTC  removed 1 entry  looked clean
+    Mon 2027-01-04 12:01:30.000 UTC  removed 1 entry  looked clean
+    Mon 2027-01-04 12:01:40.000 UTC  removed 1 entry  looked clean
+    Mon 2027-01-04 12:01:50.000 UTC  removed 1 entry  looked clean
+    Mon 2027-01-04 12:02:00.000 UTC  removed 1 entry  looked clean
+    Mon 2027-01-04 12:02:10.000 UTC  removed 1 entry  looked clean
+    Mon 2027-01-04 12:02:20.000 UTC  removed 1 entry  looked clean
+
+    Sensors
+    The beams saw 18 entries, 4 exits and 1 turnback.
+    The doorway was blocked for 6m 00s from Mon 2027-01-04 12:19:00 UTC.
+    The room was known to be empty 3 times.
+
+    """
+}
+
+// Returns the lines after the period and the capacity.
+fn findings(printed: Str) -> List<Str> { copy printed.cut_text("\n\n").0.lines()[2..] }
+
+test "a motion sensor that sticks at still is pointed out, with a comma in the number" {
+  parts = [
+    still("08:00:00", "20:00:00"),
+    beams("12:00:00", enters, 600),
+    beams("14:00:00", leaves, 600),
+  ]
+  expect findings(report_of(12, parts)) == [
+    "There were no gatherings.",
+    "1,200 crossings were added or removed between Mon 2027-01-04 12:00:00 UTC and Mon 2027-01-04 15:39:50 UTC, so a gathering may be wrong or missing.",
+  ]
+}
+
+test "two sittings in a row that keep still are pointed out" {
+  parts = [
+    still("08:00:00", "11:59:55"),
+    beams("12:00:00", enters, 15),
+    still("12:05:00", "12:28:00"),
+    beams("12:29:00", leaves, 15),
+    beams("12:35:00", enters, 15),
+    still("12:40:00", "13:03:00"),
+    beams("13:04:00", leaves, 15),
+    still_until_evening("13:07:00"),
+  ]
+  expect findings(report_of(12, parts)) == [
+    "There were no gatherings.",
+    "15 crossings were added or removed between Mon 2027-01-04 12:00:00 UTC and Mon 2027-01-04 12:02:20 UTC, so a gathering may be wrong or missing.",
+    "30 crossings were added or removed between Mon 2027-01-04 12:29:00 UTC and Mon 2027-01-04 12:37:20 UTC, so a gathering may be wrong or missing.",
+    "15 crossings were added or removed between Mon 2027-01-04 13:04:00 UTC and Mon 2027-01-04 13:06:20 UTC, so a gathering may be wrong or missing.",
+  ]
 }
