@@ -21,6 +21,7 @@ pub fn check_report(report: Str, told: Telling, capacity: Int, min_people: Int) 
     ]
       + total_lines(spells)
       + keeping_still_lines(told)
+      + correction_lines(told, counts)
 
   check_tally(sensors, told)
   spells
@@ -168,24 +169,22 @@ fn caveat(run: [Step], told: Telling, counts: [Int]) -> Text? {
   if run.any(step => step.end - step.start > 1h) { return "no crossing for over an hour" }
   if is_near_blockage(told, run[0].start, run[run.size - 1].end) { return "doorway blocked" }
   if stretch(told, first, end).size > 500 { return "over 500 crossings between empty times" }
-  if amount_corrected(told, counts, first, end) >= 10 {
+  if amount_corrected(told, counts, positions(told, first, end)) >= 10 {
     return "10 or more crossings added or removed"
   }
 
   none
 }
 
-// How many crossings were added or removed in a stretch.
-fn amount_corrected(told: Telling, counts: [Int], first: Int, end: Int) -> Int {
-  var amount = 0
-  for index in first..end {
-    seen = told.sightings[index]
-    if not seen.is_in_empty_room {
-      amount += (counts[index + 1] - counts[index] - seen.way.sign).abs()
-    }
-  }
+// The positions of a stretch's sightings, or of those in the empty room before it.
+fn positions(told: Telling, first: Int, end: Int, is_in_empty_room: Bool = false) -> List<Int> {
+  List.filled_by(end - first, offset => first + offset)
+    .filter(index => told.sightings[index].is_in_empty_room == is_in_empty_room)
+}
 
-  amount
+// How many crossings were added or removed at those sightings.
+fn amount_corrected(told: Telling, counts: [Int], among: [Int]) -> Int {
+  among.sum(index => (counts[index + 1] - counts[index] - told.sightings[index].way.sign).abs())
 }
 
 fn is_near_blockage(told: Telling, start: Moment, end: Moment) -> Bool {
@@ -247,6 +246,25 @@ fn keeping_still_lines(told: Telling) -> List<Text> {
     if people >= 5 {
       lines.push(
         "Counted as empty from {stamp(since + 30s)}, but {people} people may have been keeping still."
+      )
+    }
+  }
+
+  lines
+}
+
+fn correction_lines(told: Telling, counts: [Int]) -> List<Text> {
+  edges = [0] + told.empty_after + [told.sightings.size]
+  var lines = List<Text>()
+  for index in 1..edges.size {
+    for is_in_empty_room in [true, false] {
+      among = positions(told, edges[index - 1], edges[index], is_in_empty_room)
+      amount = amount_corrected(told, counts, among)
+      if amount < 10 { continue }
+
+      times = among.map(position => stamp(told.sightings[position].at))
+      lines.push(
+        "{amount.with_commas()} crossings were added or removed between {times[0]} and {times[times.size - 1]}, so a gathering may be wrong or missing."
       )
     }
   }

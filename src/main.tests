@@ -2,7 +2,7 @@
 import server/scenarios { CommandResult, run_command }
 import ./audit
 import ./overview_audit
-import ./stories { Few, Gait, Obstacle, Scene, Story, Way }
+import ./stories { Congregation, Few, Gait, Obstacle, Scene, Story, Way }
 
 // Two people come in together after a first, a fourth looks in and backs out, and three leave.
 // Later something trips the beams of the empty room.
@@ -219,6 +219,21 @@ test "a stretch is judged by how much was added and removed in it" (rushes: Rush
   })
 }
 
+// One person is no gathering, so it takes ten removals to hide eleven.
+type Throng = Int where 11 <= it <= 30
+
+test "a throng that comes in gets a gathering or a warning, whatever happens next" (
+  people: Throng,
+  afterward: Story,
+) with scenarios {
+  story = emptied + [Scene.group(:entry, :walking, 1)].repeat(people) + afterward + emptied
+  with_tool(() => {
+    printed = audited_report(story, capacity: 12)
+    expect not printed.contains("There were no gatherings.")
+      or printed.contains("so a gathering may be wrong or missing.")
+  })
+}
+
 // The clocks change in the stories' first days, which are in January 1970.
 table Place   | posix_zone: Str {
   utc         | "UTC0"
@@ -263,7 +278,6 @@ table Gap  | hours: Int {
 
 // A stay of over an hour is uncertain.
 type Stay = Int where 1 <= it <= 80
-type Congregation = Int where 1 <= it <= 12
 type Service { gap: Gap, people: Congregation, minutes: Stay }
 type Services = List<Service> where 1 <= it.size <= 6
 

@@ -20,6 +20,7 @@ pub table Gait | sequence: Str | gap: Duration | description: Str {
 pub type Obstacle = dawdler | suitcase | unbroken_line
 
 pub type Few = Int where 1 <= it <= 4
+pub type Congregation = Int where 1 <= it <= 12
 
 pub type Scene =
   | group(Way, Gait, Few)
@@ -28,6 +29,7 @@ pub type Scene =
   | minutes_pass(Few)
   | hour_passes
   | empty_room(false_alarm: Way?)
+  | stuck_at_still(Way, Congregation)
 
 pub type Story = List<Scene> where it.size <= 40
 
@@ -69,15 +71,19 @@ fn Telling.play(edit self, scene: Scene) {
     :obstacle(way, obstacle) => @obstruct(way, obstacle)
     :minutes_pass(minutes) => @now += 1m * minutes
     :hour_passes => @now += 1h
-    :empty_room(false_alarm) => {
-      @empty_after.push(@sightings.size)
-      @write("motion still", after: 1s)
-      @still_since.push(@now)
-      @now += 10m
-      if false_alarm is some(way) { @cross(way, :walking, is_in_empty_room: true) }
-      @write("motion moving", after: 10m)
-    }
+    :empty_room(none) => @keep_still([])
+    :empty_room(some(way)) => @keep_still([way])
+    :stuck_at_still(way, people) => @keep_still(List.filled(people, way))
   }
+}
+
+fn Telling.keep_still(edit self, crossings: [Way]) {
+  @empty_after.push(@sightings.size)
+  @write("motion still", after: 1s)
+  @still_since.push(@now)
+  @now += 10m
+  for way in crossings { @cross(way, :walking, is_in_empty_room: true) }
+  @write("motion moving", after: 10m)
 }
 
 fn Telling.obstruct(edit self, way: Way, obstacle: Obstacle) {
