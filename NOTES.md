@@ -23,6 +23,7 @@
 11. The rest of the report is the same with or without `--overview`.
 12. No correction is shown under a gathering in which it didn't happen.
 13. `--by-gathering` changes no figure or warning.
+14. Every stretch or known empty time with 10 or more crossings added or removed is in the summary.
 
 ## Other rules
 

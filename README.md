@@ -151,7 +151,10 @@ only the first. Any other gathering is *trusted*.
 | `over 500 crossings between empty times` | The gathering's stretch has more than 500 crossings, even if they add up. A busy room may have no trusted gatherings. | If people don't keep still for long, try a shorter `--still-for`, such as `5m`, which finds more empty times. Otherwise count a few prayers by hand. |
 | `10 or more crossings added or removed` | The gathering's stretch has that many. Additions and removals don't cancel, and `added 2 entries` counts as two. | Read that stretch's corrections, and check that the counter had power and a clear view. In a busy room, try a shorter `--still-for`. |
 
-The summary may also end with lines like this one, which make no gathering uncertain:
+The summary may also end with the warnings below. Each kind comes in turn, in time order and in the
+report's zone. They change no figure.
+
+### People who may have kept still
 
     Counted as empty from Mon 2027-01-04 12:05:30 UTC, but 15 people may have been keeping still.
 
@@ -160,6 +163,20 @@ more left than came in during the stretch after it. The line gives the smaller d
 empty times with no crossing between them as one. The motion sensor still wins, so a gathering may be
 missing from the figures. If there was a prayer then, run it again with a `--still-for` that's longer
 than people kept still, such as `30m`. In a busy room, missed crossings alone can cause this line.
+
+### Many corrections
+
+    15 crossings were added or removed between Mon 2027-01-04 12:00:00 UTC and Mon 2027-01-04 12:02:20 UTC, so a gathering may be wrong or missing.
+
+There's a line for each stretch or known empty time with 10 or more added or removed, even if it has no
+gathering. Its times are those of the first and last crossing seen there, corrected or not. Read the
+corrections between them, and count a prayer by hand if the line keeps coming back.
+
+- If they "came while the room was known to be empty", check whether the motion sensor sticks at `still`.
+- If they "looked clean", look for a power cut, or a blockage under Sensors. If people kept still, try a
+  longer `--still-for`.
+
+**Fewer than ten can still pass unnoticed,** and can hide a small gathering or raise a trusted peak.
 
 ## Limits and accuracy
 
@@ -173,9 +190,10 @@ The figures are estimates, and **can be too low or too high**, even when they're
   the true peak, 7 of 20 runs still show a false overflow, by up to two people.
 - A lost `clear` can join two passages, which are then read as one, and as a blockage if they span a
   minute. A lost `moving` can hide an empty time.
-- A gathering can shrink or vanish with no warning if fewer than five people keep still for 20 minutes,
-  if a latecomer arrives between two such stillnesses of any crowd, or if people leave in an unbroken
-  line that takes under a minute. The sign is a run of removed entries that "looked clean".
+- A gathering can shrink or vanish with no warning if that takes fewer than ten corrections in each
+  stretch or empty time. It can happen if fewer than five people keep still for 20 minutes, if a latecomer
+  arrives between two such stillnesses, or if people leave in an unbroken line that takes under a minute.
+  The sign is a run of removed entries that "looked clean".
 - An overflow by one person may be no more than a swinging bag or a lost line of the log.
 
 These are the results of simulations with five prayers a day. It hasn't been tried at a real door.
@@ -230,6 +248,8 @@ Proved of the head count and the warnings (start at `Survey.of` in src/survey.st
 - The warning that people may have been keeping still is given just when "The warnings" says, once
   each and in time order, with the right time and number. That number is never more than the beams saw
   enter before and leave after.
+- The warning about many corrections is given for just the stretches and known empty times with 10 or
+  more, once each and in time order, with the right number and times.
 
 Proved of `--by-gathering` (start at `Placement.of` in src/placement.stet):
 

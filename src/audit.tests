@@ -178,7 +178,8 @@ fn caveat(run: [Step], told: Telling, counts: [Int]) -> Text? {
 
 // The positions of a stretch's sightings, or of those in the empty room before it.
 fn positions(told: Telling, first: Int, end: Int, is_in_empty_room: Bool = false) -> List<Int> {
-  List.filled_by(end - first, offset => first + offset)
+  List
+    .filled_by(end - first, offset => first + offset)
     .filter(index => told.sightings[index].is_in_empty_room == is_in_empty_room)
 }
 

@@ -67,6 +67,11 @@ fn summary(found: Survey, local: Zone) -> Text {
     text.add("but {crowd.people.with_noun("person", "people")} may have been keeping still.\n")
   }
 
+  for heavy in found.heavy_corrections {
+    text.add("{heavy.amount.with_commas()} crossings were added or removed ")
+    text.add("{between_dates(heavy.span, local)}, so a gathering may be wrong or missing.\n")
+  }
+
   text
 }
 
@@ -262,6 +267,10 @@ fn exact_time(at: Moment, local: Zone) -> Text { local.format("%a %F %T%.3f %Z",
 
 fn between(span: Span, local: Zone) -> Text {
   "between {local.format("%T", span.start)} and {local.format("%T", span.end)}"
+}
+
+fn between_dates(span: Span, local: Zone) -> Text {
+  "between {date_and_time(span.start, local)} and {date_and_time(span.end, local)}"
 }
 
 // Rounds down, so that an overflow is never overstated.

@@ -203,6 +203,8 @@ test "a congregation that keeps still is pointed out" {
     Capacity: 12 people
     There were no gatherings.
     Counted as empty from Mon 2027-01-04 12:05:30 UTC, but 15 people may have been keeping still.
+    15 crossings were added or removed between Mon 2027-01-04 12:00:10 UTC and Mon 2027-01-04 12:02:30 UTC, so a gathering may be wrong or missing.
+    15 crossings were added or removed between Mon 2027-01-04 12:29:00 UTC and Mon 2027-01-04 12:31:20 UTC, so a gathering may be wrong or missing.
 
     Gatherings
     None.

@@ -78,7 +78,7 @@ pub fn find(crossings: [Crossing], corrections: [Correction], empty: [Span]) -> 
 }
 
 // Returns the items that are in one stretch.
-fn within<T: Equal>(items: [T], time_of: fn(T) -> Moment, empty: [Span], index: Int) -> [T] {
+pub fn within<T: Equal>(items: [T], time_of: fn(T) -> Moment, empty: [Span], index: Int) -> [T] {
   proved require every i in 0..items.size {
     every j in 0..i { time_of(items[j]) <= time_of(items[i]) }
   }

@@ -2,6 +2,7 @@
 import ./doorway { Doorway }
 import ./gatherings { Caveat, Gathering }
 import ./head_count { Correction, Level }
+import ./heavy_corrections { HeavyCorrection }
 import ./sensor_log { SensorLog }
 import ./stillness { Span, StillFor }
 import ./stretches { StillCrowd, Stretch }
@@ -19,6 +20,7 @@ pub data Survey {
   corrections: List<Correction>,
   gatherings: List<Gathering>,
   still_crowds: List<StillCrowd>,
+  heavy_corrections: List<HeavyCorrection>,
 }
 
 // Returns none if the log has no events.
@@ -103,6 +105,13 @@ pub fn Survey.of(log: SensorLog, room: Room) -> Survey? {
     stretches.are_the_still_crowds(survey.still_crowds, survey.stretches, survey.empty)
   }
 
+  // So is each stretch or empty time with 10 or more crossings added or removed.
+  claim if result is some(survey) {
+    heavy_corrections.are_the_heavy_corrections(
+      survey.heavy_corrections, survey.doorway.crossings, survey.corrections, survey.empty,
+    )
+  }
+
   period = Span { start: (try log.events.first()).at, end: (try log.events.last()).at }
   door = Doorway.of(log)
   empty = stillness.known_empty(log, door.crossings, room.still_for)
@@ -120,6 +129,7 @@ pub fn Survey.of(log: SensorLog, room: Room) -> Survey? {
     corrections,
     gatherings: found,
     still_crowds: stretches.still_crowds(tallies, empty),
+    heavy_corrections: heavy_corrections.find(door.crossings, corrections, empty),
   }
 }
 
