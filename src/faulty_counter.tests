@@ -7,10 +7,11 @@ import ./survey { Room, Survey }
 fn report_of(
   capacity: Int,
   parts: [List<Line>],
+  min_people: Int = 2,
   with_overview: Bool = false,
   by_gathering: Bool = false,
 ) -> Text {
-  room = Room { capacity, min_people: 2, still_for: 20m }
+  room = Room { capacity, min_people, still_for: 20m }
   found = Survey.of(log_of(parts), room) else panic("the log has events")
   report.write(found, Zone.new_utc(), with_overview, by_gathering)
 }
@@ -208,4 +209,58 @@ test "two sittings in a row that keep still are pointed out" {
     "30 crossings were added or removed between Mon 2027-01-04 12:29:00 UTC and Mon 2027-01-04 12:37:20 UTC, so a gathering may be wrong or missing.",
     "15 crossings were added or removed between Mon 2027-01-04 13:04:00 UTC and Mon 2027-01-04 13:06:20 UTC, so a gathering may be wrong or missing.",
   ]
+}
+
+test "a lull or a blockage counts against a gathering while two or more stay on" {
+  parts = [
+    still("05:00:00", "05:59:55"),
+    beams("06:00:00", enters, 2),
+    beams("08:00:00", enters, 4),
+    beams("08:20:00", leaves, 6),
+    still("08:20:55", "11:59:55"),
+    beams("12:00:00", enters, 6),
+    beams("12:10:00", leaves, 4),
+    beams("12:40:00", "Oo", pace: 2m),
+    beams("12:45:00", leaves, 2),
+    still("12:45:15", "17:59:55"),
+    beams("18:00:00", enters),
+    beams("20:00:00", enters, 5),
+    beams("20:20:00", leaves, 6),
+    motion("20:20:55", "still") + motion("22:00:00", "still"),
+  ]
+  expect report_of(5, parts, min_people: 5) == """
+    From Mon 2027-01-04 05:00:00 UTC to Mon 2027-01-04 22:00:00 UTC
+    Capacity: 5 people
+    Above capacity: 1 of 1 gathering, for 19m 20s in all. Highest likely peak: 6.
+    Uncertain, so counted apart: 2 gatherings, with 2 above capacity, for 28m 40s in all. Highest likely peak: 6.
+
+    Gatherings
+    Began                         Lasted  Likely peak  Above capacity  Notes
+    Mon 2027-01-04 08:00:20 UTC  19m 50s            6         19m 30s  overflow between 08:00:30 and 08:20:00; uncertain: no crossing for over an hour
+    Mon 2027-01-04 12:00:40 UTC   9m 30s            6          9m 10s  overflow between 12:00:50 and 12:10:00; uncertain: doorway blocked
+    Mon 2027-01-04 20:00:30 UTC  19m 40s            6         19m 20s  overflow between 20:00:40 and 20:20:00
+
+    Corrections
+    None.
+
+    Sensors
+    The beams saw 18 entries, 18 exits and 1 turnback.
+    The doorway was blocked for 2m 00s from Mon 2027-01-04 12:38:00 UTC.
+    The room was known to be empty 4 times.
+
+    """
+}
+
+test "raising --min-people doesn't make a false overflow trusted" {
+  parts = [
+    still("08:00:00", "11:59:55"),
+    beams("12:00:00", enters, 4),
+    beams("15:00:00", enters, 10),
+    beams("15:20:00", leaves, 10),
+    still_until_evening("15:21:35"),
+  ]
+  printed = report_of(12, parts, min_people: each(2, 5, 99))
+  expect findings(printed).size == 1
+  expect findings(printed)[0].starts_with("Uncertain, so counted apart: 1 gathering, with 1 above")
+  expect printed.contains("; uncertain: no crossing for over an hour\n")
 }
