@@ -146,28 +146,35 @@ fn spells_in(told: Telling, counts: [Int], capacity: Int, min_people: Int) -> Li
     people: counts[index],
   })
 
+  by_default = steps.split_where(step => step.people < 2)
   var spells = List<Spell>()
   for run in steps.split_where(step => step.people < min(min_people, capacity + 1)) {
     peak = run.map(step => step.people).max() else continue
+    whole = if min_people == 1 {
+      run
+    } else {
+      by_default.first_where(around => around.has(run[0])) else panic("two or more are inside")
+    }
+
     spells.push(Spell {
       start: run[0].start,
       length: run[run.size - 1].end - run[0].start,
       peak,
       over: run.filter(step => step.people > capacity),
-      caveat: caveat(run, told, counts),
+      caveat: caveat(run, whole, told, counts),
     })
   }
 
   spells
 }
 
-fn caveat(run: [Step], told: Telling, counts: [Int]) -> Text? {
+fn caveat(run: [Step], whole: [Step], told: Telling, counts: [Int]) -> Text? {
   first =
     told.empty_after.last_where(index => index < run[0].index) else return "not known empty before"
   end = told.empty_after.first_where(index => index > run[0].index)
     else return "not known empty after"
-  if run.any(step => step.end - step.start > 1h) { return "no crossing for over an hour" }
-  if is_near_blockage(told, run[0].start, run[run.size - 1].end) { return "doorway blocked" }
+  if whole.any(step => step.end - step.start > 1h) { return "no crossing for over an hour" }
+  if is_near_blockage(told, whole[0].start, whole[whole.size - 1].end) { return "doorway blocked" }
   if stretch(told, first, end).size > 500 { return "over 500 crossings between empty times" }
   if amount_corrected(told, counts, positions(told, first, end)) >= 10 {
     return "10 or more crossings added or removed"

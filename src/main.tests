@@ -234,6 +234,53 @@ test "a throng that comes in gets a gathering or a warning, whatever happens nex
   })
 }
 
+// Returns the summary's trusted time above capacity.
+fn trusted_time(printed: Str) -> Text {
+  line = printed.lines().first_where(line => line.starts_with("Above capacity:")) else return "0s"
+  line.split_text(", for ")[1].cut_text(" in all").0
+}
+
+// Some come early and some leave late, so that a lull or a blockage can fall before, in or after
+// the part that a larger --min-people keeps.
+type Delay = brief | long_lull | blockage | quarter_hour
+type Sitting { early: Few, before: Delay, others: Few, during: Delay, after: Delay, next: Aside }
+type Sittings = List<Sitting> where it.size <= 3
+type Minimum = Int where 3 <= it <= 9
+
+table scenes_of(delay: Delay) -> List<Scene> {
+  :brief        => []
+  :long_lull    => [:hour_passes]
+  :blockage     => [:obstacle(:entry, :suitcase)]
+  :quarter_hour => [:minutes_pass(4), :minutes_pass(4), :minutes_pass(4), :minutes_pass(3)]
+}
+
+test "the trusted time above capacity is the same for every --min-people from 2 up" (
+  sittings: Sittings,
+  capacity: Few,
+  min_people: Minimum,
+) with scenarios {
+  pause = scenes_of(:quarter_hour)
+  story = emptied
+    + sittings.flat_map(
+      sitting => [Scene.group(:entry, :walking, sitting.early)]
+        + scenes_of(sitting.before)
+        + pause
+        + [:group(:entry, :walking, sitting.others)]
+        + scenes_of(sitting.during)
+        + [:group(:exit, :walking, sitting.others)]
+        + pause
+        + scenes_of(sitting.after)
+        + [:group(:exit, :walking, sitting.early)]
+        + sitting.next
+    )
+    + emptied
+  with_tool(() => {
+    expect trusted_time(audited_report(story, capacity, min_people))
+      == trusted_time(audited_report(story, capacity))
+    _ = audited_report(story, capacity, min_people: 1)
+  })
+}
+
 // The clocks change in the stories' first days, which are in January 1970.
 table Place   | posix_zone: Str {
   utc         | "UTC0"
