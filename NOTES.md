@@ -24,6 +24,7 @@
 12. No correction is shown under a gathering in which it didn't happen.
 13. `--by-gathering` changes no figure or warning.
 14. Every stretch or known empty time with 10 or more crossings added or removed is in the summary.
+15. The trusted time above capacity is the same for every `--min-people` from 2 up.
 
 ## Other rules
 

@@ -151,6 +151,10 @@ only the first. Any other gathering is *trusted*.
 | `over 500 crossings between empty times` | The gathering's stretch has more than 500 crossings, even if they add up. A busy room may have no trusted gatherings. | If people don't keep still for long, try a shorter `--still-for`, such as `5m`, which finds more empty times. Otherwise count a few prayers by hand. |
 | `10 or more crossings added or removed` | The gathering's stretch has that many. Additions and removals don't cancel, and `added 2 entries` counts as two. | Read that stretch's corrections, and check that the counter had power and a clear view. In a busy room, try a shorter `--still-for`. |
 
+`no crossing for over an hour` and `doorway blocked` are judged by the whole gathering that
+`--min-people 2` would give around this one. So the trusted time above capacity is the same for every
+`--min-people` from 2 up. With `--min-people 1`, they're judged by the gathering itself.
+
 The summary may also end with the warnings below. Each kind comes in turn, in time order and in the
 report's zone. They change no figure.
 

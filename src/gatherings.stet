@@ -88,6 +88,22 @@ pub spec fn point_to_their_levels(found: [Gathering], levels: [Level], capacity:
   }
 }
 
+// Whether the levels that the gatherings point to are just the spells, in order.
+pub spec fn point_to_the_spells(found: [Gathering], levels: [Level], fewest: Int) -> Bool {
+  all_are_found = every k, level in levels {
+    if level.people >= fewest {
+      any gathering in found { gathering.first_level <= k < gathering.end_level }
+    }
+  }
+
+  all_are_found and every i, gathering in found {
+    is_spell(levels, gathering.first_level, gathering.end_level, fewest)
+      and gathering.span.start == levels[gathering.first_level].span.start
+      and gathering.span.end == levels[gathering.end_level - 1].span.end
+      and every j in 0..i { found[j].end_level < gathering.first_level }
+  }
+}
+
 // One may start at the very moment that another ends.
 pub spec fn follow_in_turn(found: [Gathering]) -> Bool {
   every i, gathering in found {
@@ -100,6 +116,7 @@ pub spec fn follow_in_turn(found: [Gathering]) -> Bool {
 pub fn find(levels: [Level], capacity: Int, min_people: Int) -> List<Gathering> {
   claim are_the_gatherings(result, levels, capacity, min_people)
   claim point_to_their_levels(result, levels, capacity)
+  claim point_to_the_spells(result, levels, min(min_people, capacity + 1))
   claim if head_count.follow_in_turn(levels) { follow_in_turn(result) }
 
   // All of the time above capacity is reported, and no other time is.
@@ -140,6 +157,7 @@ pub fn find(levels: [Level], capacity: Int, min_people: Int) -> List<Gathering> 
     }
 
     invariant if is_under_way { found[found.size - 1].end_level == index }
+    invariant point_to_the_spells(found, levels[..index], fewest)
     invariant found.sum(gathering => gathering.micros_above)
       == micros_over(levels[..index], capacity)
 
@@ -169,6 +187,19 @@ fn Gathering.include(edit self, index: Int, level: Level, capacity: Int) {
     @micros_above += level.span.length().micros()
     @overflow = Span { start: @overflow?.start else level.span.start, end: level.span.end }
   }
+}
+
+pub spec fn Gathering.is_part_of(self, whole: Gathering) -> Bool {
+  whole.first_level <= @first_level
+    and @end_level <= whole.end_level
+    and whole.span.start <= @span.start
+    and @span.end <= whole.span.end
+}
+
+// `wholes` are the gatherings of the same levels, for a minimum that's no larger. Several of them
+// can share a moment, so this goes by levels and not by time.
+pub fn Gathering.whole_among(self, wholes: [Gathering]) -> read Gathering {
+  wholes[wholes.partition_point(whole => whole.end_level <= @first_level)]
 }
 
 // Why a gathering is too uncertain to be used as evidence.

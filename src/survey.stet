@@ -7,6 +7,8 @@ import ./sensor_log { SensorLog }
 import ./stillness { Span, StillFor }
 import ./stretches { StillCrowd, Stretch }
 
+part proofs/survey
+
 pub type People = Int where it >= 1, "must be at least 1"
 pub data Room { capacity: People, min_people: People, still_for: StillFor }
 
@@ -19,6 +21,8 @@ pub data Survey {
   levels: List<Level>,
   corrections: List<Correction>,
   gatherings: List<Gathering>,
+  // The gatherings with `min_people` lowered to 2, if it's above that.
+  wholes: List<Gathering>,
   still_crowds: List<StillCrowd>,
   heavy_corrections: List<HeavyCorrection>,
 }
@@ -78,10 +82,20 @@ pub fn Survey.of(log: SensorLog, room: Room) -> Survey? {
       and gatherings.follow_in_turn(survey.gatherings)
   }
 
+  // The wholes are the gatherings for a minimum of at most two people.
+  claim if result is some(survey) {
+    gatherings.are_the_gatherings(
+      survey.wholes,
+      survey.levels,
+      room.capacity,
+      min(room.min_people, 2),
+    ) and survey.points_to_its_spells()
+  }
+
   // A gathering is trusted exactly when none of the six reasons applies, or else gives the first.
   claim if result is some(survey) {
     every gathering in survey.gatherings {
-      survey.caveat(gathering) == survey.first_reason(gathering)
+      survey.is_the_verdict(survey.caveat(gathering), gathering)
     }
   }
 
@@ -119,7 +133,7 @@ pub fn Survey.of(log: SensorLog, room: Room) -> Survey? {
   corrections = head_count.corrections(door.crossings, levels)
   tallies = stretches.find(door.crossings, corrections, empty)
   found = gatherings.find(levels, room.capacity, room.min_people)
-  Survey {
+  surveyed = Survey {
     room,
     period,
     doorway: door,
@@ -128,29 +142,49 @@ pub fn Survey.of(log: SensorLog, room: Room) -> Survey? {
     levels,
     corrections,
     gatherings: found,
+    wholes: gatherings.find(levels, room.capacity, min(room.min_people, 2)),
     still_crowds: stretches.still_crowds(tallies, empty),
     heavy_corrections: heavy_corrections.find(door.crossings, corrections, empty),
+  }
+
+  prove surveyed.is_consistent()
+  prove surveyed.has_sound_levels()
+  prove surveyed.is_sound()
+  surveyed
+}
+
+spec fn Survey.is_the_verdict(self, caveat: Caveat?, gathering: Gathering) -> Bool {
+  any whole in @wholes {
+    gathering.is_part_of(whole) and caveat == @first_reason(gathering, whole)
   }
 }
 
 // The limits are spelled out here, so that a slip in a constant can't change them too.
-spec fn Survey.first_reason(self, gathering: Gathering) -> Caveat? {
+spec fn Survey.first_reason(self, gathering: Gathering, whole: Gathering) -> Caveat? {
   Span { start, end } = gathering.span
   if not @empty.any(span => span.end <= start) { return :not_empty_before }
   if not @empty.any(span => end <= span.start) { return :not_empty_after }
-  if gathering.longest_lull > 1h { return :long_lull }
-  if @doorway.blocked_since() is some(since) and since - end <= 10m { return :blocked_doorway }
-  if @doorway.blockages.any(near => near.began - end <= 10m and start - near.ended() <= 10m) {
-    return :blocked_doorway
-  }
-
+  if whole.longest_lull > 1h { return :long_lull }
+  if @is_near_blockage(whole.span) { return :blocked_doorway }
   if stretches.crossings_around(start, @doorway.crossings, @empty) > 500 { return :busy_stretch }
   if stretches.corrected_around(start, @corrections, @empty) >= 10 { return :much_corrected }
   none
 }
 
+spec fn Survey.is_near_blockage(self, span: Span) -> Bool {
+  (@doorway.blocked_since() is some(since) and since - span.end <= 10m)
+    or @doorway.blockages.any(
+      near => near.began - span.end <= 10m and span.start - near.ended() <= 10m
+    )
+}
+
 pub spec fn Survey.links_its_levels(self) -> Bool {
   gatherings.point_to_their_levels(@gatherings, @levels, @room.capacity)
+}
+
+spec fn Survey.points_to_its_spells(self) -> Bool {
+  gatherings.point_to_the_spells(@gatherings, @levels, min(@room.min_people, @room.capacity + 1))
+    and gatherings.point_to_the_spells(@wholes, @levels, min(@room.min_people, 2))
 }
 
 spec fn Survey.is_consistent(self) -> Bool {
@@ -159,9 +193,23 @@ spec fn Survey.is_consistent(self) -> Bool {
     and stretches.are_the_stretches(@stretches, @doorway.crossings, @corrections, @empty)
 }
 
-// Returns none if the gathering can be trusted.
+// Returns none if the gathering can be trusted. People whose exits were missed stay in the count
+// even while they're fewer than `--min-people`, so it's the whole around it that is judged.
 pub fn Survey.caveat(self, gathering: Gathering) -> Caveat? {
-  claim if @is_consistent() { result == @first_reason(gathering) }
+  claim if @is_sound() and @gatherings.has(gathering) { @is_the_verdict(result, gathering) }
+
+  whole = gathering.whole_among(@wholes)
+  prove if @is_sound() and @gatherings.has(gathering) {
+    gathering.is_part_of(whole) and @first_reason(gathering, whole) == @first_reason(whole, whole)
+  } by {
+    judged_as_its_whole(self, gathering, whole)
+  }
+
+  @judge(whole)
+}
+
+fn Survey.judge(self, gathering: Gathering) -> Caveat? {
+  claim if @is_consistent() { result == @first_reason(gathering, gathering) }
 
   index = @empty.partition_point(span => span.end <= gathering.span.start)
   prove if @is_consistent() {

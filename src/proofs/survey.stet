@@ -1,0 +1,48 @@
+part of survey
+
+// Whether the levels run on without a gap, and are zero whenever the room is known to be empty.
+spec fn Survey.has_sound_levels(self) -> Bool {
+  head_count.follow_in_turn(@levels)
+    and (every k in 1..@levels.size { @levels[k - 1].span.end == @levels[k].span.start })
+    and every level in @levels {
+      every span in @empty {
+        if level.span.start <= span.end and span.start <= level.span.end { level.people == 0 }
+      }
+    }
+}
+
+spec fn Survey.is_sound(self) -> Bool {
+  @is_consistent() and @has_sound_levels() and @points_to_its_spells()
+}
+
+// A spell with people inside lies to one side of each empty time.
+proof fn spell_is_not_empty(found: Survey, first: Int, last: Int, span: Span) {
+  require found.has_sound_levels() and found.empty.has(span) and span.start <= span.end
+  require 0 <= first <= last < found.levels.size
+  require every k in first..=last { found.levels[k].people > 0 }
+  claim span.end < found.levels[first].span.start or found.levels[last].span.end < span.start
+  decreases last
+
+  if first < last { spell_is_not_empty(found, first, last - 1, span) }
+}
+
+// A gathering is in the same stretch as its whole, so the other four reasons are the same for both.
+proof fn judged_as_its_whole(found: Survey, gathering: Gathering, whole: Gathering) {
+  require found.is_sound() and found.gatherings.has(gathering) and found.wholes.has(whole)
+  require whole.first_level <= gathering.first_level < whole.end_level
+  claim gathering.is_part_of(whole)
+  claim found.first_reason(gathering, whole) == found.first_reason(whole, whole)
+
+  prove gathering.end_level <= whole.end_level
+  prove whole.span.start <= gathering.span.start <= gathering.span.end <= whole.span.end
+  prove every span in found.empty {
+    span.end < whole.span.start or whole.span.end < span.start
+  } by {
+    spell_is_not_empty(found, whole.first_level, whole.end_level - 1, span)
+  }
+
+  prove stretches.crossings_around(gathering.span.start, found.doorway.crossings, found.empty)
+    == stretches.crossings_around(whole.span.start, found.doorway.crossings, found.empty)
+  prove stretches.corrected_around(gathering.span.start, found.corrections, found.empty)
+    == stretches.corrected_around(whole.span.start, found.corrections, found.empty)
+}
