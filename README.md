@@ -249,6 +249,7 @@ Proved of the head count and the warnings (start at `Survey.of` in src/survey.st
 - A gathering is trusted exactly when none of the six reasons above applies, and otherwise has the
   first that does. None is trusted if it overlaps a minute in which the beams were never both clear.
   Sorting the gatherings into the trusted and uncertain totals, here and in the overview, is only tested.
+- The trusted gatherings have the same time above capacity for every `--min-people` from 2 up.
 - The warning that people may have been keeping still is given just when "The warnings" says, once
   each and in time order, with the right time and number. That number is never more than the beams saw
   enter before and leave after.

@@ -4,6 +4,8 @@ import ./head_count { Level }
 import ./stillness { Span }
 import ./stretches { Stretch }
 
+part proofs/gatherings
+
 pub data Gathering {
   span: Span,
   peak: Int,

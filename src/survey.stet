@@ -126,6 +126,16 @@ pub fn Survey.of(log: SensorLog, room: Room) -> Survey? {
     )
   }
 
+  // All that the trusted time depends on is found without `min_people`, or with it lowered to 2.
+  claim if result is some(survey) {
+    survey.is_sound()
+      and survey.doorway == Doorway.of(log)
+      and survey.empty == stillness.known_empty(log, survey.doorway.crossings, room.still_for)
+      and survey.levels == head_count.levels(survey.period, survey.doorway.crossings, survey.empty)
+      and survey.corrections == head_count.corrections(survey.doorway.crossings, survey.levels)
+      and survey.wholes == gatherings.find(survey.levels, room.capacity, min(room.min_people, 2))
+  }
+
   period = Span { start: (try log.events.first()).at, end: (try log.events.last()).at }
   door = Doorway.of(log)
   empty = stillness.known_empty(log, door.crossings, room.still_for)
@@ -151,6 +161,32 @@ pub fn Survey.of(log: SensorLog, room: Room) -> Survey? {
   prove surveyed.has_sound_levels()
   prove surveyed.is_sound()
   surveyed
+}
+
+// Raising `--min-people` can't make an overflow trusted, or uncertain.
+pub proof fn minimum_keeps_trusted_time(log: SensorLog, room: Room, other: Room) {
+  require room.capacity == other.capacity and room.still_for == other.still_for
+  require room.min_people >= 2 and other.min_people >= 2
+  claim if Survey.of(log, room) is some(one) and Survey.of(log, other) is some(another) {
+    if one.trusted() returns these and another.trusted() returns those {
+      these.sum(gathering => gathering.micros_above)
+        == those.sum(gathering => gathering.micros_above)
+    }
+  }
+
+  if Survey.of(log, room) is some(one) and Survey.of(log, other) is some(another) {
+    prove one.doorway == another.doorway and one.period == another.period
+    prove one.empty == another.empty
+    prove one.levels == another.levels
+    prove one.corrections == another.corrections
+    prove one.wholes == another.wholes
+    prove every whole in one.wholes {
+      one.first_reason(whole, whole) == another.first_reason(whole, whole)
+    }
+
+    prove every k in 0..one.levels.size { one.is_trusted_level(k) == another.is_trusted_level(k) }
+    prove one.trusted_levels() == another.trusted_levels()
+  }
 }
 
 spec fn Survey.is_the_verdict(self, caveat: Caveat?, gathering: Gathering) -> Bool {
@@ -223,7 +259,33 @@ fn Survey.judge(self, gathering: Gathering) -> Caveat? {
 }
 
 pub fn Survey.trusted(self) -> List<Gathering> {
-  @gatherings.filter(gathering => @caveat(gathering) is none)
+  claim if @is_sound() and @links_its_levels() {
+    result.sum(gathering => gathering.micros_above) == @trusted_micros()
+  }
+
+  found = @gatherings.filter(gathering => @caveat(gathering) is none)
+  prove if @is_sound() and @links_its_levels() {
+    found.sum(gathering => gathering.micros_above) == @trusted_micros()
+  } by {
+    prove every gathering in @gatherings {
+      every k in gathering.first_level..gathering.end_level {
+        @trusted_levels().get(k) == (@caveat(gathering) is none)
+      }
+    } by {
+      marked_as_judged(self, gathering, @caveat(gathering))
+    }
+
+    gatherings.grouping_keeps_time(
+      @gatherings,
+      @levels,
+      @trusted_levels(),
+      @room.capacity,
+      min(@room.min_people, @room.capacity + 1),
+      @gatherings.size,
+    )
+  }
+
+  found
 }
 
 pub fn Survey.uncertain(self) -> List<Gathering> {

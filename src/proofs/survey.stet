@@ -46,3 +46,34 @@ proof fn judged_as_its_whole(found: Survey, gathering: Gathering, whole: Gatheri
   prove stretches.corrected_around(gathering.span.start, found.corrections, found.empty)
     == stretches.corrected_around(whole.span.start, found.corrections, found.empty)
 }
+
+spec fn Survey.is_trusted_level(self, k: Int) -> Bool {
+  any whole in @wholes {
+    whole.first_level <= k < whole.end_level and @first_reason(whole, whole) is none
+  }
+}
+
+spec fn Survey.trusted_levels(self) -> [Bool] {
+  range_list(0, @levels.size).map(k => @is_trusted_level(k))
+}
+
+spec fn Survey.trusted_micros(self) -> Int {
+  gatherings.micros_marked(@levels, @trusted_levels(), @room.capacity, @levels.size)
+}
+
+proof fn marked_as_judged(found: Survey, gathering: Gathering, caveat: Caveat?) {
+  require found.is_sound()
+    and found.gatherings.has(gathering)
+    and found.is_the_verdict(caveat, gathering)
+  claim every k in gathering.first_level..gathering.end_level {
+    found.trusted_levels().get(k) == (caveat is none)
+  }
+
+  prove every whole in found.wholes {
+    if gathering.is_part_of(whole) {
+      found.first_reason(gathering, whole) == found.first_reason(whole, whole)
+    }
+  } by {
+    judged_as_its_whole(found, gathering, whole)
+  }
+}
