@@ -22,6 +22,7 @@ pub fn check_report(report: Str, told: Telling, capacity: Int, min_people: Int) 
       + total_lines(spells)
       + keeping_still_lines(told)
       + correction_lines(told, counts)
+      + silence_lines(told)
 
   check_tally(sensors, told)
   spells
@@ -275,6 +276,21 @@ fn correction_lines(told: Telling, counts: [Int]) -> List<Text> {
         "{amount.with_commas()} crossings were added or removed between {times[0]} and {times[times.size - 1]}, so a gathering may be wrong or missing."
       )
     }
+  }
+
+  lines
+}
+
+fn silence_lines(told: Telling) -> List<Text> {
+  var lines = List<Text>(), since = Moment.epoch()
+  for until in told.sightings.map(seen => seen.at) + [told.now] {
+    if until - since > 24h {
+      lines.push(
+        "No crossing was seen between {stamp(since)} and {stamp(until)}, so overflows may be missing."
+      )
+    }
+
+    since = until
   }
 
   lines

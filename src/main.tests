@@ -281,6 +281,20 @@ test "the trusted time above capacity is the same for every --min-people from 2 
   })
 }
 
+// Two waits make about a day, so it matters whether anyone crosses between them.
+type Hours = Int where 11 <= it <= 13
+type Wait { hours: Hours, afterward: Aside }
+type Waits = List<Wait> where it.size <= 6
+
+test "every time of over a day without a crossing is pointed out, and no other" (waits: Waits)
+    with scenarios {
+  story = waits.flat_map(wait => [Scene.hour_passes].repeat(wait.hours) + wait.afterward)
+  with_tool(() => {
+    _ = audited_report(story, capacity: 2)
+    _ = audited_report(story + emptied + story, capacity: 2, ends_stuck: true)
+  })
+}
+
 // The clocks change in the stories' first days, which are in January 1970.
 table Place   | posix_zone: Str {
   utc         | "UTC0"
