@@ -23,7 +23,8 @@
 11. The rest of the report is the same with or without `--overview`.
 12. No correction is shown under a gathering in which it didn't happen.
 13. `--by-gathering` changes no figure or warning.
-14. Every stretch or known empty time with 10 or more crossings added or removed is in the summary.
+14. Every stretch or known empty time with 10 or more crossings added or removed is in the summary. So
+    is every time of over 24 hours without a crossing.
 15. The trusted time above capacity is the same for every `--min-people` from 2 up.
 
 ## Other rules

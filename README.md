@@ -116,7 +116,7 @@ For at most one overflow day in twenty, the room must hold 14 people.
 It has two limits, besides those of the head count:
 
 - **A day when the counter was off can pass for a day without overflow.** The log is taken to cover all
-  the time from its first line to its last.
+  the time from its first line to its last. The summary only warns of over 24 hours without a crossing.
 - **People who stayed away from a full room aren't counted,** so the true need may be larger.
 
 ## The log
@@ -181,6 +181,19 @@ corrections between them, and count a prayer by hand if the line keeps coming ba
   longer `--still-for`.
 
 **Fewer than ten can still pass unnoticed,** and can hide a small gathering or raise a trusted peak.
+
+### No crossing for over a day
+
+    No crossing was seen between Wed 2027-01-06 12:20:20 UTC and Fri 2027-01-08 00:00:00 UTC, so overflows may be missing.
+
+There's a line for each time of over 24 hours between neighboring crossings, or between one and the log's
+start or end, or for such a log with none. A removed crossing counts as seen, and a turnback doesn't.
+
+Unless the room was closed, check the counter's power, its clock and both beams. Many turnbacks under
+Sensors suggest that one beam is dead. The overview still covers those days, which can lower the needed
+size or take it away, so run it again on the part of the log when the counter worked.
+
+**An outage of 24 hours or less can still pass unnoticed.**
 
 ## Limits and accuracy
 
@@ -255,6 +268,8 @@ Proved of the head count and the warnings (start at `Survey.of` in src/survey.st
   enter before and leave after.
 - The warning about many corrections is given for just the stretches and known empty times with 10 or
   more, once each and in time order, with the right number and times.
+- The warning that no crossing was seen is given just when "The warnings" says, once each and in time
+  order. Any part of the log that lasts over 24 hours without a crossing is within one.
 
 Proved of `--by-gathering` (start at `Placement.of` in src/placement.stet):
 

@@ -377,6 +377,20 @@ test "those who may have kept still end the summary, in time order and in its zo
   })
 }
 
+test "the other warnings go by the report's zone too" with scenarios {
+  story = [Scene.stuck_at_still(:entry, 10)] + [Scene.hour_passes].repeat(24)
+  log = stories.tell(story, ends_stuck: false).log
+  with_tool(() => {
+    expect run_command("TZ=JST-9 --capacity 9", input: log).stdout.contains("""
+      There were no gatherings.
+      10 crossings were added or removed between Thu 1970-01-01 09:10:01 JST and Thu 1970-01-01 09:10:09 JST, so a gathering may be wrong or missing.
+      No crossing was seen between Thu 1970-01-01 09:10:09 JST and Fri 1970-01-02 09:20:10 JST, so overflows may be missing.
+
+      Gatherings
+      """)
+  })
+}
+
 test "a total is rounded down once, and not for each row" with scenarios {
   brief: List<Scene> = [:group(:entry, :walking, 2), :group(:exit, :walking, 2)]
   with_tool(() => {

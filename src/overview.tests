@@ -82,6 +82,7 @@ test "an overflow that passes midnight counts on both days" {
     From Mon 2027-01-04 09:00:00 UTC to Mon 2027-01-11 15:00:00 UTC
     Capacity: 2 people
     Above capacity: 2 of 2 gatherings, for 1h 29m 20s in all. Highest likely peak: 4.
+    No crossing was seen between Mon 2027-01-04 12:10:20 UTC and Sun 2027-01-10 23:40:00 UTC, so overflows may be missing.
 
     Days of the week
     Day  Overflow days  Likely peak  Above capacity  Uncertain
@@ -265,6 +266,10 @@ test "twenty days allow one overflow day" {
     From Mon 2027-01-04 00:00:00 UTC to Sun 2027-01-24 00:00:00 UTC
     Capacity: 4 people
     Above capacity: 4 of 4 gatherings, for 59m 30s in all. Highest likely peak: 12.
+    No crossing was seen between Mon 2027-01-04 00:00:00 UTC and Fri 2027-01-08 12:20:00 UTC, so overflows may be missing.
+    No crossing was seen between Fri 2027-01-08 18:11:20 UTC and Fri 2027-01-15 12:20:00 UTC, so overflows may be missing.
+    No crossing was seen between Fri 2027-01-15 12:41:00 UTC and Tue 2027-01-19 06:00:00 UTC, so overflows may be missing.
+    No crossing was seen between Tue 2027-01-19 06:10:40 UTC and Sun 2027-01-24 00:00:00 UTC, so overflows may be missing.
 
     Days of the week
     Day  Overflow days  Likely peak  Above capacity  Uncertain

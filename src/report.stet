@@ -72,6 +72,10 @@ fn summary(found: Survey, local: Zone) -> Text {
     text.add("{between_dates(heavy.span, local)}, so a gathering may be wrong or missing.\n")
   }
 
+  for span in found.silences {
+    text.add("No crossing was seen {between_dates(span, local)}, so overflows may be missing.\n")
+  }
+
   text
 }
 

@@ -4,6 +4,7 @@ import ./gatherings { Caveat, Gathering }
 import ./head_count { Correction, Level }
 import ./heavy_corrections { HeavyCorrection }
 import ./sensor_log { SensorLog }
+import ./silences
 import ./stillness { Span, StillFor }
 import ./stretches { StillCrowd, Stretch }
 
@@ -25,6 +26,7 @@ pub data Survey {
   wholes: List<Gathering>,
   still_crowds: List<StillCrowd>,
   heavy_corrections: List<HeavyCorrection>,
+  silences: List<Span>,
 }
 
 // Returns none if the log has no events.
@@ -126,6 +128,9 @@ pub fn Survey.of(log: SensorLog, room: Room) -> Survey? {
     )
   }
 
+  // So is each time of over 24 hours from one crossing, or the log's start, to the next or its end.
+  claim if result is some(survey) { silences.are_the_silences(survey.silences, survey.levels) }
+
   // All that the trusted time depends on is found without `min_people`, or with it lowered to 2.
   claim if result is some(survey) {
     survey.is_sound()
@@ -155,6 +160,7 @@ pub fn Survey.of(log: SensorLog, room: Room) -> Survey? {
     wholes: gatherings.find(levels, room.capacity, min(room.min_people, 2)),
     still_crowds: stretches.still_crowds(tallies, empty),
     heavy_corrections: heavy_corrections.find(door.crossings, corrections, empty),
+    silences: silences.find(levels),
   }
 
   prove surveyed.is_consistent()
