@@ -465,6 +465,17 @@ test "a stuck beam is pointed out" with scenarios {
   })
 }
 
+const monday: [u8] = embed "../samples/monday.txt"
+
+test "the sample Monday has the same report with every line doubled" with scenarios {
+  doubled = monday.split('\n').map(line => concat([line, "\n", line, "\n"])).join("")
+  with_tool(() => {
+    printed = run_command("--capacity 12", input: doubled).stdout
+    expect printed.contains("Above capacity: 2 of 5 gatherings, for 21m 44s in all.")
+    expect printed == run_command("--capacity 12", input: monday).stdout
+  })
+}
+
 test "a blocked doorway is pointed out" with scenarios {
   input = "2027-01-08T11:00:00Z outer break\n2027-01-08T11:07:00Z outer clear"
   with_tool(() => {
