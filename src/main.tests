@@ -465,6 +465,25 @@ test "a stuck beam is pointed out" with scenarios {
   })
 }
 
+test "writing any lines twice in a row changes nothing in the report" (
+  story: Story,
+  ends_stuck: Bool,
+  doubled: List<u16>,
+  capacity: Few,
+) with scenarios {
+  log = stories.tell(emptied + story + emptied + story, ends_stuck).log
+  var lines = log.lines().map(line => "{line}\n")
+  for position in doubled {
+    index = Int(position) % lines.size
+    lines.insert(index, lines[index])
+  }
+
+  command = "--capacity {capacity} --overview --by-gathering"
+  with_tool(() => {
+    expect run_command(command, input: lines.join("")) == run_command(command, input: log)
+  })
+}
+
 const monday: [u8] = embed "../samples/monday.txt"
 
 test "the sample Monday has the same report with every line doubled" with scenarios {

@@ -34,3 +34,23 @@ test "a line that can't be trusted is refused" {
     "2027-01-08T12:00:01Z outer break\n2027-01-08T12:00:00Z outer clear"
   ) fails :out_of_order
 }
+
+type Sensor = outer | inner | motion
+
+// With so few times, sensors and states, most logs have repeats of every kind.
+test "just the events with their sensor's previous time and state are ignored" (
+  reports: List<(Bool, Sensor, Bool)>,
+) {
+  var second = 0, previous = Map<Sensor, Text>(), written = "", expected = List<Event>()
+  for (is_later, sensor, is_first_state) in reports {
+    if is_later { second += 1 }
+    states = if sensor is :motion { ["still", "moving"] } else { ["break", "clear"] }
+    line =
+      "{Moment.from_seconds(second)} {sensor.name} {states[if is_first_state { 0 } else { 1 }]}\n"
+    written.add(line)
+    if previous.get(sensor) != line { expected.append(events_in(line)) }
+    previous[sensor] = line
+  }
+
+  expect events_in(written) == expected
+}
