@@ -26,6 +26,7 @@
 14. Every stretch or known empty time with 10 or more crossings added or removed is in the summary. So
     is every time of over 24 hours without a crossing.
 15. The trusted time above capacity is the same for every `--min-people` from 2 up.
+16. Writing any event twice in a row changes nothing in the report.
 
 ## Other rules
 
@@ -60,7 +61,8 @@
   empty between them. A beam that never cleared counts even if it broke in the log's last minute.
 - A turnback, or a crossing during a known empty time, doesn't keep two empty times apart in the
   warning about keeping still. The tally under Sensors still counts each of them.
-- A log with no events, a line that can't be read or a time out of order is refused whole.
+- A log with no events, a line that can't be read or a time out of order is refused whole. An event
+  that's ignored as a duplicate is never out of order, even after another sensor's later line.
 - A leap second (23:59:60) is read as the second after it, so a log with events in both can be refused
   as out of order.
 - Lengths of time are shown rounded down to the second. A total is rounded once, so it can be more

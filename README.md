@@ -134,6 +134,9 @@ In this one, somebody walks into an empty room:
 `outer` is the beam nearer the corridor. The two have to be close enough for one person to block
 both at once. `still` marks when motion stopped, and may be repeated to show that it goes on.
 
+An event with the same time and state as that sensor's previous one is ignored, so a line that's logged
+twice changes nothing. A beam that repeats its state at a later time shows that a line is missing.
+
 ## The warnings
 
 A *stretch* is the time between two neighboring known empty times, or between one and the log's start
@@ -239,6 +242,11 @@ The proofs hold for every log that gets a report. They run from the events as th
 figures before they're rounded and printed. They don't say that the head count is the true one, and
 they take the log as it's written. So a turnback can still change the count if one of its lines is
 lost, or two are logged in the wrong order.
+
+Proved of the log (`SensorLog.add` in src/sensor_log.stet):
+
+- An event is ignored just when it has the same time and state as that sensor's previous one. So adding
+  any event twice in a row gives the same events as adding it once.
 
 Proved of the head count and the warnings (start at `Survey.of` in src/survey.stet):
 

@@ -457,9 +457,9 @@ test "the summary says how many gatherings are uncertain, even if none overflowe
 }
 
 test "a stuck beam is pointed out" with scenarios {
+  input = "2027-01-08T11:00:00Z outer break\n2027-01-08T11:00:01Z outer break"
   with_tool(() => {
-    printed =
-      run_command("--capacity 2", input: "2027-01-08T11:00:00Z outer break\n".repeat(2)).stdout
+    printed = run_command("--capacity 2", input: input).stdout
     expect printed.contains("a beam repeated its state 1 time.")
     expect printed.contains("Nothing is counted after Fri 2027-01-08 11:00:00 UTC")
   })

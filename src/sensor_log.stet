@@ -9,6 +9,14 @@ pub type Beam = outer | inner
 pub type Signal = broken(Beam) | cleared(Beam) | still | moving
 pub data Event { at: Moment, signal: Signal }
 
+type Sensor = outer | inner | motion
+
+table sensor_of(signal: Signal) -> Sensor {
+  :broken(:outer) or :cleared(:outer) => :outer
+  :broken(:inner) or :cleared(:inner) => :inner
+  :still or :moving                   => :motion
+}
+
 pub table Problem | message: Str {
   not_text        | "the line isn't UTF-8 text"
   wrong_shape     | "expected a time, a sensor and a state"
@@ -17,20 +25,42 @@ pub table Problem | message: Str {
   out_of_order    | "the time is earlier than the one before it"
 }
 
-pub type SensorLog { pub readonly events: List<Event> }
+pub type SensorLog {
+  pub readonly events: List<Event>,
+  latest: [Event?; 3],  // Each sensor's last event.
+}
   claim every i in 0..@events.size {
     every j in 0..i { @events[j].at <= @events[i].at }
   }
+  claim every sensor: Sensor { @latest[Int(sensor)] == latest_of(@events, sensor) }
 
-pub fn SensorLog.new() -> SensorLog { SensorLog { events: [] } }
+spec fn latest_of(events: [Event], sensor: Sensor) -> Event? {
+  last = events.last() else return none
+  if sensor_of(last.signal) == sensor { last } else { latest_of(events[..events.size - 1], sensor) }
+}
 
-// A clock that jumped back would spoil every duration, so such a log is refused and not sorted.
+// Whether an event has the same time and state as its sensor's previous one.
+spec fn is_duplicate(event: Event, earlier: [Event]) -> Bool {
+  latest_of(earlier, sensor_of(event.signal)) == event
+}
+
+pub fn SensorLog.new() -> SensorLog { SensorLog { events: [], latest: [none, none, none] } }
+
+// A line that was logged twice is ignored. Otherwise, a clock that jumped back would spoil every
+// duration, so such a log is refused and not sorted.
 pub fn SensorLog.add(edit self, event: Event) {
-  claim fails == (old @events).any(earlier => earlier.at > event.at)
-  claim @events == if succeeds { old @events + [event] } else { old @events }
+  spec is_new = not is_duplicate(event, old @events)
+  claim fails == (is_new and (old @events).any(earlier => earlier.at > event.at))
+  claim @events == if succeeds and is_new { old @events + [event] } else { old @events }
 
+  // So adding it again would change nothing.
+  claim if succeeds { is_duplicate(event, @events) }
+
+  sensor = sensor_of(event.signal)
+  if @latest[Int(sensor)] == event { return }
   if @events.last() is some(last) and event.at < last.at { fail Problem.out_of_order }
   @events.push(event)
+  @latest[Int(sensor)] = event
 }
 
 // Blank lines are skipped, and so is everything after a #.

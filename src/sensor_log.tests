@@ -35,8 +35,6 @@ test "a line that can't be trusted is refused" {
   ) fails :out_of_order
 }
 
-type Sensor = outer | inner | motion
-
 // With so few times, sensors and states, most logs have repeats of every kind.
 test "just the events with their sensor's previous time and state are ignored" (
   reports: List<(Bool, Sensor, Bool)>,
@@ -53,4 +51,15 @@ test "just the events with their sensor's previous time and state are ignored" (
   }
 
   expect events_in(written) == expected
+}
+
+test "a duplicate is ignored after a later line, but an older one is still out of order" {
+  (broken, later) = ("2027-01-08T12:00:00Z outer break\n", "2027-01-08T12:00:01Z")
+  expect events_in("{broken}{later} inner break\n{broken}").size == 2
+  expect events_in("{broken}{later} outer clear\n{broken}") fails :out_of_order
+}
+
+test "a duplicate goes by its time, however that's written" {
+  expect events_in("2027-01-08T12:00:00Z outer break\n2027-01-08T13:00:00.0+01:00 outer break").size
+    == 1
 }
