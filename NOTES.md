@@ -2,9 +2,7 @@
 
 ## Open questions
 
-- Where should `--by-gathering` show a correction that happened in no gathering, such as a crossing
-  in an empty room? Its ticket speaks only of an emptied Corrections section, but SPEC.md has every
-  correction listed. So for now those stay in that section, which goes only if none is left.
+None.
 
 ## Rules that must always hold
 

@@ -158,8 +158,9 @@ only the first. Any other gathering is *trusted*.
 `--min-people 2` would give around this one. So the trusted time above capacity is the same for every
 `--min-people` from 2 up. With `--min-people 1`, they're judged by the gathering itself.
 
-The summary may also end with the warnings below. Each kind comes in turn, in time order and in the
-report's zone. They change no figure.
+The summary may also end with the warnings below. They come in this order, and each kind is in time
+order and in the report's zone. No warning changes a head count, a correction, or a gathering's times or
+peak.
 
 ### People who may have kept still
 
@@ -214,6 +215,8 @@ The figures are estimates, and **can be too low or too high**, even when they're
   stretch or empty time. It can happen if fewer than five people keep still for 20 minutes, if a latecomer
   arrives between two such stillnesses, or if people leave in an unbroken line that takes under a minute.
   The sign is a run of removed entries that "looked clean".
+- People who walk so close together that the beams never clear between them are seen as one. If they
+  come and go that way, there's nothing to correct, and no warning.
 - An overflow by one person may be no more than a swinging bag or a lost line of the log.
 
 These are the results of simulations with five prayers a day. It hasn't been tried at a real door.

@@ -1,5 +1,8 @@
 # Reviews
 
+The gaps below are as they were found. Since then, 1 to 4, 9, 10 and 12 have gained warnings, within
+the limits that README.md gives, and so has 5 if it takes ten corrections. 7 and 8 are fixed.
+
 ## 2027-01-08, of commit 3fe9780
 
 **No bug found.**
