@@ -164,7 +164,6 @@ pub fn Survey.of(log: SensorLog, room: Room) -> Survey? {
   }
 
   prove surveyed.is_consistent()
-  prove surveyed.has_sound_levels()
   prove surveyed.is_sound()
   surveyed
 }
@@ -181,15 +180,7 @@ pub proof fn minimum_keeps_trusted_time(log: SensorLog, room: Room, other: Room)
   }
 
   if Survey.of(log, room) is some(one) and Survey.of(log, other) is some(another) {
-    prove one.doorway == another.doorway and one.period == another.period
-    prove one.empty == another.empty
     prove one.levels == another.levels
-    prove one.corrections == another.corrections
-    prove one.wholes == another.wholes
-    prove every whole in one.wholes {
-      one.first_reason(whole, whole) == another.first_reason(whole, whole)
-    }
-
     prove every k in 0..one.levels.size { one.is_trusted_level(k) == another.is_trusted_level(k) }
     prove one.trusted_levels() == another.trusted_levels()
   }

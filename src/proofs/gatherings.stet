@@ -56,7 +56,6 @@ pub proof fn grouping_keeps_time(
   decreases done
 
   gap = if done == 0 { 0 } else { found[done - 1].end_level }
-  prove every k in gap..end { levels[k].people < fewest }
   add_run(levels, marks, capacity, gap, end)
   if done > 0 {
     grouping_keeps_time(found, levels, marks, capacity, fewest, done - 1)

@@ -33,7 +33,6 @@ proof fn judged_as_its_whole(found: Survey, gathering: Gathering, whole: Gatheri
   claim gathering.is_part_of(whole)
   claim found.first_reason(gathering, whole) == found.first_reason(whole, whole)
 
-  prove gathering.end_level <= whole.end_level
   prove whole.span.start <= gathering.span.start <= gathering.span.end <= whole.span.end
   prove every span in found.empty {
     span.end < whole.span.start or whole.span.end < span.start
