@@ -160,7 +160,7 @@ only the first. Any other gathering is *trusted*.
 
 The summary may also end with the warnings below. They come in this order, and each kind is in time
 order and in the report's zone. No warning changes a head count, a correction, or a gathering's times or
-peak.
+peak, and only the six reasons above make a gathering uncertain.
 
 ### People who may have kept still
 
