@@ -1,15 +1,8 @@
-// In a sequence, O and I break the outer and inner beams, and o and i clear them.
-fn after(sequence: Str, pace: Duration = 150ms) -> Doorway {
-  var log = SensorLog()
-  for index, letter in sequence.bytes {
-    beam: Beam = if letter is 'O' | 'o' { :outer } else { :inner }
-    log.add(Event {
-      at: Moment.epoch() + pace * index,
-      signal: if letter is 'O' | 'I' { :broken(beam) } else { :cleared(beam) },
-    })
-  }
+import ./log_lines { beams_from, log_of }
 
-  Doorway.of(log)
+// log_lines.tests says what the letters of a sequence mean.
+fn after(sequence: Str, pace: Duration = 150ms) -> Doorway {
+  Doorway.of(log_of([beams_from(Moment.epoch(), sequence, pace)]))
 }
 
 fn Doorway.directions(self) -> List<Direction> { @crossings.map(crossing => crossing.direction) }

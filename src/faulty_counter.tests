@@ -1,20 +1,5 @@
 // Reports of the logs that a faulty counter writes, in UTC.
-import zone { Zone }
-import ./log_lines { Line, beams, enters, leaves, log_of, motion, on, still }
-import ./report
-import ./survey { Room, Survey }
-
-fn report_of(
-  capacity: Int,
-  parts: [List<Line>],
-  min_people: Int = 2,
-  with_overview: Bool = false,
-  by_gathering: Bool = false,
-) -> Text {
-  room = Room { capacity, min_people, still_for: 20m }
-  found = Survey.of(log_of(parts), room) else panic("the log has events")
-  report.write(found, Zone.new_utc(), with_overview, by_gathering)
-}
+import ./log_lines { Line, beams, enters, leaves, motion, on, report_of, still }
 
 fn still_until_evening(from: Str) -> List<Line> {
   motion(from, "still") + motion("20:00:00", "still")

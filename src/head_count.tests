@@ -1,12 +1,4 @@
-import ./doorway { Direction }
-
-fn span(start: Int, end: Int) -> Span {
-  Span { start: Moment.from_seconds(start), end: Moment.from_seconds(end) }
-}
-
-fn crossing(second: Int, direction: Direction) -> Crossing {
-  Crossing { at: Moment.from_seconds(second), direction, doubt: :clean }
-}
+import ./fixtures { crossing, span }
 
 test "levels run from the start of the log to its end" {
   expect levels(span(0, 9), [], []) == [Level { span: span(0, 9), people: 0 }]

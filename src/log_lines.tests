@@ -1,6 +1,9 @@
-// Writes a log's lines by hand. A time of day is on Monday 2027-01-04, in UTC.
+// Writes a log's lines by hand, and gets its report. A time of day is on Monday 2027-01-04, in UTC.
 import time
+import zone { Zone }
+import ./report
 import ./sensor_log { SensorLog }
+import ./survey { Room, Survey }
 
 // O and I break the outer and inner beams, and o and i clear them.
 pub const enters = "OIoi"
@@ -16,7 +19,16 @@ pub fn still(from: Str, until: Str) -> List<Line> {
   motion(from, "still") + motion(until, "moving")
 }
 
-// The first person's last signal is at `clock`, and each signal comes `pace` after the one before.
+// The first signal is at `start`, and each of the others comes `pace` after the one before.
+pub fn beams_from(start: Moment, sequence: Str, pace: Duration) -> List<Line> {
+  List.filled_by(sequence.size, index => {
+    beam = if sequence[index] is 'O' | 'o' { "outer" } else { "inner" }
+    state = if sequence[index] is 'O' | 'I' { "break" } else { "clear" }
+    (start + pace * index, "{beam} {state}")
+  })
+}
+
+// Several people make the same sequence in turn. The first one's last signal is at `clock`.
 pub fn beams(
   clock: Str,
   sequence: Str,
@@ -24,13 +36,10 @@ pub fn beams(
   apart: Duration = 10s,
   pace: Duration = 200ms,
 ) -> List<Line> {
+  start = moment(clock) - pace * (sequence.size - 1)
   var lines = List<Line>()
   for person in 0..people {
-    for index, letter in sequence.bytes {
-      at = moment(clock) + apart * person - pace * (sequence.size - 1 - index)
-      beam = if letter is 'O' | 'o' { "outer" } else { "inner" }
-      lines.push((at, "{beam} {if letter is 'O' | 'I' { "break" } else { "clear" }}"))
-    }
+    lines.append(beams_from(start + apart * person, sequence, pace))
   }
 
   lines
@@ -41,6 +50,7 @@ pub fn on(day: Int, lines: [Line]) -> List<Line> {
   lines.map(((at, signal)) => (at + 24h * (day - 4), signal))
 }
 
+// Lines that share a time keep the order in which they're given.
 pub fn log_of(parts: [List<Line>]) -> SensorLog {
   var log = SensorLog()
   for (at, signal) in parts.flat_map(lines => lines).sorted_by(line => line.0) {
@@ -48,4 +58,16 @@ pub fn log_of(parts: [List<Line>]) -> SensorLog {
   }
 
   log
+}
+
+pub fn report_of(
+  capacity: Int,
+  parts: [List<Line>],
+  min_people: Int = 2,
+  with_overview: Bool = false,
+  by_gathering: Bool = false,
+) -> Text {
+  room = Room { capacity, min_people, still_for: 20m }
+  found = Survey.of(log_of(parts), room) else panic("the log has events")
+  report.write(found, Zone.new_utc(), with_overview, by_gathering)
 }

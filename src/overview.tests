@@ -1,13 +1,5 @@
 // Whole reports with an overview, in UTC.
-import ./log_lines { Line, beams, enters, leaves, log_of, motion, on, still }
-import ./report
-import ./survey { Room }
-
-fn report_of(capacity: Int, parts: [List<Line>], min_people: Int = 2) -> Text {
-  room = Room { capacity, min_people, still_for: 20m }
-  found = Survey.of(log_of(parts), room) else panic("the log has events")
-  report.write(found, Zone.new_utc(), with_overview: true)
-}
+import ./log_lines { Line, beams, enters, leaves, motion, on, report_of, still }
 
 // People arrive ten seconds apart, and the room is moving from five seconds before the first.
 fn arrive(clock: Str, people: Int) -> List<Line> {
@@ -34,7 +26,7 @@ test "an overflow is split where the hour changes, and the day after the last mi
     on(5, prayer("12:50:00", "13:05:00", 3)),
     midnight(6),
   ]
-  expect report_of(3, parts) == """
+  expect report_of(3, parts, with_overview: true) == """
     From Mon 2027-01-04 00:00:00 UTC to Wed 2027-01-06 00:00:00 UTC
     Capacity: 3 people
     Above capacity: 1 of 2 gatherings, for 15m 00s in all. Highest likely peak: 7.
@@ -78,7 +70,7 @@ test "an overflow that passes midnight counts on both days" {
     on(10, arrive("23:40:00", 4)),
     on(11, beams("00:30:00", leaves) + leave("01:00:00", 3) + motion("15:00:00", "still")),
   ]
-  expect report_of(2, parts) == """
+  expect report_of(2, parts, with_overview: true) == """
     From Mon 2027-01-04 09:00:00 UTC to Mon 2027-01-11 15:00:00 UTC
     Capacity: 2 people
     Above capacity: 2 of 2 gatherings, for 1h 29m 20s in all. Highest likely peak: 4.
@@ -129,7 +121,7 @@ test "uncertain gatherings are counted apart, and can call for a larger room" {
     on(6, arrive("12:00:00", 5) + still("12:00:45", "12:28:55") + leave("12:29:00", 5)),
     midnight(7),
   ]
-  expect report_of(2, parts) == """
+  expect report_of(2, parts, with_overview: true) == """
     From Mon 2027-01-04 00:00:00 UTC to Thu 2027-01-07 00:00:00 UTC
     Capacity: 2 people
     Above capacity: 1 of 1 gathering, for 19m 10s in all. Highest likely peak: 4.
@@ -193,7 +185,7 @@ test "ten hours are ranked, and the rest are joined" {
     on(11, prayer("21:00:00", "21:30:00", 4) + beams("21:10:00", "Oo", pace: 1m)),
     midnight(12),
   ]
-  expect report_of(1, parts) == """
+  expect report_of(1, parts, with_overview: true) == """
     From Sat 2027-01-09 00:00:00 UTC to Tue 2027-01-12 00:00:00 UTC
     Capacity: 1 person
     Above capacity: 11 of 11 gatherings, for 1h 53m 20s in all. Highest likely peak: 3.
@@ -262,7 +254,7 @@ test "twenty days allow one overflow day" {
     on(19, prayer("06:00:00", "06:10:00", 5)),
     midnight(24),
   ]
-  expect report_of(4, parts) == """
+  expect report_of(4, parts, with_overview: true) == """
     From Mon 2027-01-04 00:00:00 UTC to Sun 2027-01-24 00:00:00 UTC
     Capacity: 4 people
     Above capacity: 4 of 4 gatherings, for 59m 30s in all. Highest likely peak: 12.
@@ -322,7 +314,7 @@ test "each figure is rounded once, and a head count that lasts no time counts fo
     on(5, beams("12:05:00", enters) + beams("12:05:00", leaves, pace: 0s)),
     on(5, prayer("12:00:00", "12:10:00", 3) + motion("20:00:00", "still")),
   ]
-  expect report_of(3, parts, min_people: 8) == """
+  expect report_of(3, parts, min_people: 8, with_overview: true) == """
     From Mon 2027-01-04 06:00:00 UTC to Tue 2027-01-05 20:00:00 UTC
     Capacity: 3 people
     Above capacity: 3 of 3 gatherings, for 39m 21s in all. Highest likely peak: 6.
@@ -366,7 +358,7 @@ test "a log that ends with a crowd inside has only uncertain time" {
     beams("12:00:00", enters, 4),
     motion("12:30:00", "moving"),
   ]
-  expect report_of(2, parts) == """
+  expect report_of(2, parts, with_overview: true) == """
     From Mon 2027-01-04 10:00:00 UTC to Mon 2027-01-04 12:30:00 UTC
     Capacity: 2 people
     Uncertain, so counted apart: 1 gathering, with 1 above capacity, for 29m 40s in all. Highest likely peak: 4.
@@ -400,7 +392,7 @@ test "a log that ends with a crowd inside has only uncertain time" {
 
 test "a log of one line covers no day" {
   parts = [motion("12:00:00", "still")]
-  expect report_of(12, parts) == """
+  expect report_of(12, parts, with_overview: true) == """
     From Mon 2027-01-04 12:00:00 UTC to Mon 2027-01-04 12:00:00 UTC
     Capacity: 12 people
     There were no gatherings.
@@ -429,6 +421,10 @@ test "a log of one line covers no day" {
 }
 
 test "a size takes a comma in the closing line, as in the summary, but not in the table" {
-  printed = report_of(1000, [midnight(4), prayer("08:00:00", "12:00:00", 1200), midnight(5)])
+  printed = report_of(
+    1000,
+    [midnight(4), prayer("08:00:00", "12:00:00", 1200), midnight(5)],
+    with_overview: true,
+  )
   expect printed.contains("\n1000  ") and printed.contains("the room must hold 1,200 people.\n")
 }

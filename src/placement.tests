@@ -1,10 +1,7 @@
 // Places corrections among made-up gatherings, and then checks whole reports with --by-gathering.
-import zone { Zone }
 import ./doorway { Crossing }
-import ./log_lines { Line, beams, enters, leaves, log_of, motion, on, still }
-import ./report
+import ./log_lines { beams, enters, leaves, motion, on, report_of, still }
 import ./stillness { Span }
-import ./survey { Room, Survey }
 
 fn moment(micros: Int) -> Moment { Moment.epoch() + 1us * micros }
 
@@ -43,12 +40,6 @@ test "there may be no gatherings, or no corrections" {
   expect placed([], [(10, 20)]) == Placement { under: [[]], outside: [] }
 }
 
-fn report_of(capacity: Int, parts: [List<Line>], with_overview: Bool = false) -> Text {
-  room = Room { capacity, min_people: 2, still_for: 20m }
-  found = Survey.of(log_of(parts), room) else panic("the log has events")
-  report.write(found, Zone.new_utc(), with_overview, by_gathering: true)
-}
-
 test "each correction goes under its own gathering, and the emptied section goes" {
   parts = [
     still("00:00:00", "05:59:55"),
@@ -65,7 +56,7 @@ test "each correction goes under its own gathering, and the emptied section goes
     motion("18:20:25", "still"),
     on(5, motion("00:00:00", "still")),
   ]
-  expect report_of(3, parts) == """
+  expect report_of(3, parts, by_gathering: true) == """
     From Mon 2027-01-04 00:00:00 UTC to Tue 2027-01-05 00:00:00 UTC
     Capacity: 3 people
     Above capacity: 1 of 3 gatherings, for 19m 00s in all. Highest likely peak: 4.
@@ -96,7 +87,7 @@ test "a correction that starts or ends a gathering goes under it" {
     motion("15:10:05", "still"),
     on(5, motion("00:00:00", "still")),
   ]
-  expect report_of(3, parts) == """
+  expect report_of(3, parts, by_gathering: true) == """
     From Mon 2027-01-04 00:00:00 UTC to Tue 2027-01-05 00:00:00 UTC
     Capacity: 3 people
     Above capacity: 0 of 2 gatherings, for 0s in all. Highest likely peak: 2.
@@ -125,7 +116,7 @@ test "a gathering's lines keep their order past midnight, and aren't padded" {
     on(5, beams("00:10:00", leaves, 3)),
     on(5, motion("00:10:25", "still") + motion("03:00:00", "still")),
   ]
-  expect report_of(4, parts) == """
+  expect report_of(4, parts, by_gathering: true) == """
     From Mon 2027-01-04 20:00:00 UTC to Tue 2027-01-05 03:00:00 UTC
     Capacity: 4 people
     Above capacity: 1 of 1 gathering, for 14m 20s in all. Highest likely peak: 5.
@@ -158,7 +149,7 @@ test "an uncertain gathering has its corrections too, with the overview" {
     on(5, motion("12:40:45", "still")),
     on(6, motion("00:00:00", "still")),
   ]
-  expect report_of(2, parts, with_overview: true) == """
+  expect report_of(2, parts, with_overview: true, by_gathering: true) == """
     From Mon 2027-01-04 00:00:00 UTC to Wed 2027-01-06 00:00:00 UTC
     Capacity: 2 people
     Above capacity: 1 of 1 gathering, for 14m 40s in all. Highest likely peak: 3.
@@ -202,7 +193,7 @@ test "the section goes if nothing was corrected" {
     beams("12:10:00", leaves, 3),
     motion("12:10:25", "still") + motion("14:00:00", "still"),
   ]
-  expect report_of(2, parts) == """
+  expect report_of(2, parts, by_gathering: true) == """
     From Mon 2027-01-04 10:00:00 UTC to Mon 2027-01-04 14:00:00 UTC
     Capacity: 2 people
     Above capacity: 1 of 1 gathering, for 9m 40s in all. Highest likely peak: 3.
@@ -227,7 +218,7 @@ test "a correction at a moment that two gatherings share is shown under the firs
     beams("12:20:00", leaves, 2),
     motion("12:20:15", "still") + motion("14:00:00", "still"),
   ]
-  expect report_of(5, parts) == """
+  expect report_of(5, parts, by_gathering: true) == """
     From Mon 2027-01-04 10:00:00 UTC to Mon 2027-01-04 14:00:00 UTC
     Capacity: 5 people
     Above capacity: 0 of 2 gatherings, for 0s in all. Highest likely peak: 2.
@@ -258,7 +249,7 @@ test "corrections that happened in no gathering stay in their section" {
     beams("13:10:00.100", leaves, pace: 30ms),
     motion("13:10:15", "still") + motion("14:00:00", "still"),
   ]
-  expect report_of(2, parts) == """
+  expect report_of(2, parts, by_gathering: true) == """
     From Mon 2027-01-04 10:00:00 UTC to Mon 2027-01-04 14:00:00 UTC
     Capacity: 2 people
     Above capacity: 1 of 2 gatherings, for 10m 00s in all. Highest likely peak: 4.
@@ -283,7 +274,7 @@ test "corrections that happened in no gathering stay in their section" {
 
 test "with no gatherings, every correction stays in its section" {
   parts = [still("10:00:00", "14:00:00"), beams("11:00:00", leaves)]
-  expect report_of(2, parts) == """
+  expect report_of(2, parts, by_gathering: true) == """
     From Mon 2027-01-04 10:00:00 UTC to Mon 2027-01-04 14:00:00 UTC
     Capacity: 2 people
     There were no gatherings.

@@ -1,14 +1,8 @@
 // Whole reports of the logs whose counts can't be trusted. All of the times are on one day, in UTC.
-import ./log_lines { Line, beams, enters, leaves, log_of, motion, still }
-import ./survey { Room }
+import ./log_lines { Line, beams, enters, leaves, motion, report_of, still }
 
 fn empty_morning_and_evening() -> List<Line> {
   still("11:00:00", "12:00:00") + motion("18:00:00", "still") + motion("19:00:00", "still")
-}
-
-fn report_of(capacity: Int, parts: [List<Line>]) -> Text {
-  room = Room { capacity, min_people: 2, still_for: 20m }
-  write(Survey.of(log_of(parts), room) else panic("the log has events"), Zone.new_utc())
 }
 
 // Three people stay while 247 others come and go, which makes 500 crossings.

@@ -1,12 +1,4 @@
-import ./doorway { Direction }
-
-fn span(start: Int, end: Int) -> Span {
-  Span { start: Moment.from_seconds(start), end: Moment.from_seconds(end) }
-}
-
-fn crossings_at(seconds: [Int], direction: Direction) -> List<Crossing> {
-  seconds.map(second => Crossing { at: Moment.from_seconds(second), direction, doubt: :clean })
-}
+import ./fixtures { crossings_at, span }
 
 test "a log that's never known to be empty is one stretch" {
   expect find([], [], []) == [Stretch { entries: 0, exits: 0 }]

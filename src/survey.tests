@@ -1,5 +1,6 @@
 // The rules in NOTES.md, tried on whole generated logs.
-import ./sensor_log { Beam, Event }
+import ./log_lines { Line, beams_from, enters, leaves, log_of }
+import ./sensor_log { Event }
 
 table Pace | gap: Duration {
   instant  | 0s
@@ -8,17 +9,16 @@ table Pace | gap: Duration {
   slow     | 900ms
 }
 
-table Wait | length: Duration {
-  no_time  | 0s
-  margin   | 30s
-  short    | 5m
-  long     | 20m
+table Pause | length: Duration {
+  no_time   | 0s
+  margin    | 30s
+  short     | 5m
+  long      | 20m
 }
 
 type Act = enter(Pace) | leave(Pace) | still | moving
-type Story = List<(Wait, Act)> where it.size <= 60
+type Acts = List<(Pause, Act)> where it.size <= 60
 
-// O and I break the outer and inner beams, and o and i clear them.
 table Turnback | sequence: Str {
   touch        | "Oo"
   step_in      | "OIio"
@@ -26,47 +26,40 @@ table Turnback | sequence: Str {
   step_out     | "IOoi"
 }
 
-fn add_beams(edit log: SensorLog, sequence: Str, start: Moment, gap: Duration) {
-  for index, letter in sequence.bytes {
-    beam: Beam = if letter is 'O' | 'o' { :outer } else { :inner }
-    log.add(Event {
-      at: start + gap * index,
-      signal: if letter is 'O' | 'I' { :broken(beam) } else { :cleared(beam) },
-    })
-  }
-}
-
 // If there's a turnback, someone makes it before each act.
-fn survey_of(story: Story, turnback: Turnback? = none) -> Survey {
-  var log = SensorLog(), now = Moment.epoch()
-  log.add(Event { at: now, signal: :still })
-  for (wait, act) in story {
-    if turnback is some(made) { add_beams(edit log, made.sequence, now, wait.length / 10) }
-    now += wait.length
+fn survey_of(acts: Acts, turnback: Turnback? = none) -> Survey {
+  var now = Moment.epoch()
+  var lines: List<Line> = [(now, "motion still")]
+  for (pause, act) in acts {
+    if turnback is some(made) {
+      lines.append(beams_from(now, made.sequence, pause.length / 10))
+    }
+
+    now += pause.length
     match act {
       :enter(pace) | :leave(pace) => {
-        add_beams(edit log, if act is :enter(_) { "OIoi" } else { "IOio" }, now, pace.gap)
+        lines.append(beams_from(now, if act is :enter(_) { enters } else { leaves }, pace.gap))
         now += pace.gap * 3
       }
-      :still => log.add(Event { at: now, signal: :still })
-      :moving => log.add(Event { at: now, signal: :moving })
+      :still => lines.push((now, "motion still"))
+      :moving => lines.push((now, "motion moving"))
     }
   }
 
-  Survey.of(log, Room { capacity: 2, min_people: 2, still_for: 20m })
+  Survey.of(log_of([lines]), Room { capacity: 2, min_people: 2, still_for: 20m })
     else panic("the log has an event")
 }
 
-test "turnbacks change no count but their own" (story: Story, turnback: Turnback) {
-  (plain, visited) = (survey_of(story), survey_of(story, turnback))
-  expect visited.doorway.turnbacks == story.size
+test "turnbacks change no count but their own" (acts: Acts, turnback: Turnback) {
+  (plain, visited) = (survey_of(acts), survey_of(acts, turnback))
+  expect visited.doorway.turnbacks == acts.size
   expect visited.empty == plain.empty and visited.levels == plain.levels
   expect visited.corrections == plain.corrections and visited.gatherings == plain.gatherings
   expect visited.stretches == plain.stretches
 }
 
-test "a reader can rebuild the head count from the crossings and the list" (story: Story) {
-  survey = survey_of(story)
+test "a reader can rebuild the head count from the crossings and the list" (acts: Acts) {
+  survey = survey_of(acts)
   expect survey.corrections.all(listed => listed.people >= 0)
   for level in survey.levels.filter(level => level.span.length() > 0s) {
     now = level.span.start
@@ -80,26 +73,26 @@ test "a reader can rebuild the head count from the crossings and the list" (stor
 }
 
 test "a missed exit doesn't outlast a long stillness that's repeated just as someone arrives" {
-  leaves_unseen: Story = [(:long, :moving), (:no_time, :enter(:walking))]
-  nobody: Story = [(:short, :still), (:long, :still)]
-  two_arrive: Story = [
+  leaves_unseen: Acts = [(:long, :moving), (:no_time, :enter(:walking))]
+  nobody: Acts = [(:short, :still), (:long, :still)]
+  two_arrive: Acts = [
     (:short, :enter(:walking)),
     (:no_time, :still),
     (:no_time, :moving),
     (:margin, :enter(:walking)),
   ]
-  two_leave: Story = [(:short, :leave(:walking)), (:margin, :leave(:slow))]
+  two_leave: Acts = [(:short, :leave(:walking)), (:margin, :leave(:slow))]
 
   survey = survey_of(leaves_unseen + nobody + two_arrive + two_leave + nobody)
   expect survey.gatherings.map(gathering => gathering.peak) == [2]
 }
 
 test "any signals at all give levels that cover the log without a gap" (
-  signals: List<(Wait, sensor_log.Signal)>,
+  signals: List<(Pause, sensor_log.Signal)>,
 ) {
   var log = SensorLog(), now = Moment.epoch()
-  for (wait, signal) in signals {
-    now += wait.length
+  for (pause, signal) in signals {
+    now += pause.length
     log.add(Event { at: now, signal })
   }
 
