@@ -19,6 +19,14 @@ pub fn still(from: Str, until: Str) -> List<Line> {
   motion(from, "still") + motion(until, "moving")
 }
 
+pub fn still_until_evening(from: Str) -> List<Line> {
+  motion(from, "still") + motion("20:00:00", "still")
+}
+
+pub fn empty_morning_and_evening() -> List<Line> {
+  still("11:00:00", "12:00:00") + motion("18:00:00", "still") + motion("19:00:00", "still")
+}
+
 // The first signal is at `start`, and each of the others comes `pace` after the one before.
 pub fn beams_from(start: Moment, sequence: Str, pace: Duration) -> List<Line> {
   List.filled_by(sequence.size, index => {
@@ -71,3 +79,6 @@ pub fn report_of(
   found = Survey.of(log_of(parts), room) else panic("the log has events")
   report.write(found, Zone.new_utc(), with_overview, by_gathering)
 }
+
+// Returns the summary's lines after the period and the capacity.
+pub fn findings(printed: Str) -> List<Str> { copy printed.cut_text("\n\n").0.lines()[2..] }
