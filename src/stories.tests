@@ -33,6 +33,8 @@ pub type Scene =
 
 pub type Story = List<Scene> where it.size <= 40
 
+pub const emptied: List<Scene> = [:empty_room(none)]
+
 pub data Sighting { at: Moment, way: Way, gait: Gait, is_in_empty_room: Bool }
 
 pub data Telling {
