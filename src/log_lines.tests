@@ -58,13 +58,14 @@ pub fn on(day: Int, lines: [Line]) -> List<Line> {
   lines.map(((at, signal)) => (at + 24h * (day - 4), signal))
 }
 
-// Lines that share a time keep the order in which they're given.
+// Returns the log's lines in time order. Those that share a time keep their order.
+pub fn written(parts: [List<Line>]) -> List<Text> {
+  parts.flat_map(lines => lines).sorted_by(line => line.0).map(((at, signal)) => "{at} {signal}")
+}
+
 pub fn log_of(parts: [List<Line>]) -> SensorLog {
   var log = SensorLog()
-  for (at, signal) in parts.flat_map(lines => lines).sorted_by(line => line.0) {
-    log.add_line("{at} {signal}")
-  }
-
+  for line in written(parts) { log.add_line(line) }
   log
 }
 

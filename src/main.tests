@@ -1,6 +1,7 @@
 // Tests of the command: its options, input, zone and exit codes. They run the real main on a
 // simulated machine.
 import server/scenarios { CommandResult, run_command }
+import ./log_lines { Line, beams, enters, leaves, motion, still, written }
 import ./stories { Few, Scene, Story, emptied }
 
 // Two people come in together after a first, a fourth looks in and backs out, and three leave.
@@ -70,6 +71,44 @@ test "the whole report, from a file or standard input" with scenarios {
     expect run_command("--capacity 2 noon.txt") == expected
     expect run_command("--capacity 2", input: noon) == expected
     expect run_command("--capacity 2 -", input: noon.replace("\n", "\r\n")) == expected
+  })
+}
+
+fn three_for_ten_minutes() -> List<Line> {
+  still("10:00:00", "11:59:55")
+    + beams("12:00:00", enters, 3)
+    + beams("12:10:00", leaves, 3)
+    + motion("12:10:25", "still")
+    + motion("14:00:00", "still")
+}
+
+test "a file may have comments, blank lines, tabs, CR LF and an offset" with scenarios {
+  var file = "# The prayer room's door\r\n\r\n"
+  for index, (at, signal) in three_for_ten_minutes().sorted_by(line => line.0) {
+    stamp = "{at + 1h}".replace("Z", "+01:00")
+    file.add("{stamp}\t{signal}{if index == 0 { "  # switched on" } else { "" }}\r\n")
+  }
+
+  with_tool(() => {
+    scenarios.write_file("door.txt", file)
+    printed = """
+      From Mon 2027-01-04 10:00:00 UTC to Mon 2027-01-04 14:00:00 UTC
+      Capacity: 2 people
+      Above capacity: 1 of 1 gathering, for 9m 40s in all. Highest likely peak: 3.
+
+      Gatherings
+      Began                         Lasted  Likely peak  Above capacity  Notes
+      Mon 2027-01-04 12:00:10 UTC  10m 00s            3          9m 40s  overflow between 12:00:20 and 12:10:00
+
+      Corrections
+      None.
+
+      Sensors
+      The beams saw 3 entries, 3 exits and 0 turnbacks.
+      The room was known to be empty 2 times.
+
+      """
+    expect run_command("--capacity 2 door.txt") == CommandResult { stdout: printed }
   })
 }
 
@@ -174,6 +213,50 @@ test "by default, a stillness has to last 20 minutes" with scenarios {
   })
 }
 
+test "a shorter --still-for finds an empty time between two gatherings" with scenarios {
+  input = written([
+    still("11:00:00", "11:59:55"),
+    beams("12:00:00", enters, 3),
+    beams("12:10:00", leaves) + beams("12:10:10", leaves, pace: 700ms),
+    still("12:10:15", "12:16:15"),
+    beams("12:16:20", enters, 3),
+    beams("12:30:00", leaves, 3),
+    motion("12:30:25", "still") + motion("13:00:00", "still"),
+  ]).join("\n")
+  with_tool(() => {
+    printed = """
+      From Mon 2027-01-04 11:00:00 UTC to Mon 2027-01-04 13:00:00 UTC
+      Capacity: 3 people
+      Above capacity: 0 of 2 gatherings, for 0s in all. Highest likely peak: 3.
+
+      Gatherings
+      Began                         Lasted  Likely peak  Above capacity  Notes
+      Mon 2027-01-04 12:00:10 UTC  10m 00s            3               -
+      Mon 2027-01-04 12:16:30 UTC  13m 40s            3               -
+
+      Corrections
+      When                             Change        The crossing seen then
+      Mon 2027-01-04 12:10:10.000 UTC  added 1 exit  slow enough to be several people
+
+      Sensors
+      The beams saw 6 entries, 5 exits and 0 turnbacks.
+      The room was known to be empty 3 times.
+
+      """
+    expect run_command("--capacity 3 --still-for 5m", input: input)
+      == CommandResult { stdout: printed }
+  })
+}
+
+test "a --still-for of under a minute is refused, and the message gives the limit" with scenarios {
+  input = written([three_for_ten_minutes()]).join("\n")
+  with_tool(() => {
+    ran = run_command("--capacity 2 --still-for 59s", input: input)
+    expect ran.exit_code == 2 and ran.stdout.is_empty()
+    expect ran.stderr.contains("must be at least 1m")
+  })
+}
+
 test "an uncorrected count isn't offered as evidence" with scenarios {
   with_tool(() => {
     printed = run_command("--capacity 2 --still-for 2h noon.txt").stdout
@@ -217,6 +300,38 @@ test "writing any lines twice in a row changes nothing in the report" (
   command = "--capacity {capacity} --overview --by-gathering"
   with_tool(() => {
     expect run_command(command, input: lines.join("")) == run_command(command, input: log)
+  })
+}
+
+test "a late copy of a line is ignored, until its sensor has reported again" with scenarios {
+  first = written([motion("12:00:00", "moving")])
+  lines = first
+    + written([beams("12:10:00", leaves, 3)])
+    + first
+    + written([motion("12:15:00", "moving")])
+  with_tool(() => {
+    printed = """
+      From Mon 2027-01-04 12:00:00 UTC to Mon 2027-01-04 12:15:00 UTC
+      Capacity: 2 people
+      Uncertain, so counted apart: 1 gathering, with 1 above capacity, for 10m 00s in all. Highest likely peak: 3.
+
+      Gatherings
+      Began                         Lasted  Likely peak  Above capacity  Notes
+      Mon 2027-01-04 12:00:00 UTC  10m 10s            3         10m 00s  overflow between 12:00:00 and 12:10:00; uncertain: not known empty before
+
+      Corrections
+      None.
+
+      Sensors
+      The beams saw 0 entries, 3 exits and 0 turnbacks.
+      The room was never known to be empty, so drift couldn't be corrected.
+
+      """
+    expect run_command("--capacity 2", input: lines.join("\n")) == CommandResult { stdout: printed }
+    expect run_command("--capacity 2", input: (lines + first).join("\n")) == CommandResult {
+      exit_code: 1,
+      stderr: "roomfull: line 16: the time is earlier than the one before it\n",
+    }
   })
 }
 

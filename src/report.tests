@@ -50,3 +50,70 @@ test "a removed crossing counts as seen, and each kind of warning comes in turn"
 
     """
 }
+
+test "a correction says that its crossing wavered or was garbled" {
+  parts = [
+    still("10:00:00", "11:59:55"),
+    beams("12:00:00", enters, 2),
+    beams("12:01:00", "OIiIoi"),
+    beams("12:20:00", leaves, 4),
+    still("12:20:35", "14:59:55"),
+    beams("15:00:00", enters, 3),
+    beams("15:05:00", "IOOio"),
+    beams("15:20:00", leaves, 3),
+    motion("15:20:25", "still") + motion("18:00:00", "still"),
+  ]
+  expect report_of(3, parts) == """
+    From Mon 2027-01-04 10:00:00 UTC to Mon 2027-01-04 18:00:00 UTC
+    Capacity: 3 people
+    Above capacity: 1 of 2 gatherings, for 19m 00s in all. Highest likely peak: 4.
+
+    Gatherings
+    Began                         Lasted  Likely peak  Above capacity  Notes
+    Mon 2027-01-04 12:00:10 UTC  20m 10s            4         19m 00s  overflow between 12:01:00 and 12:20:00
+    Mon 2027-01-04 15:00:10 UTC  20m 00s            3               -
+
+    Corrections
+    When                             Change          The crossing seen then
+    Mon 2027-01-04 12:01:00.000 UTC  added 1 entry   went back and forth in the beams
+    Mon 2027-01-04 15:05:00.000 UTC  removed 1 exit  beam signals missing or simultaneous
+
+    Sensors
+    The beams saw 6 entries, 8 exits and 0 turnbacks.
+    Lines are missing: a beam repeated its state 1 time.
+    The room was known to be empty 3 times.
+
+    """
+}
+
+test "a brief overflow is shown, and so is one between a fleeting entry and a fleeting exit" {
+  parts = [
+    still("10:00:00", "11:59:55"),
+    beams("12:00:00", enters, 2),
+    beams("12:05:00", enters) + beams("12:05:00.700", leaves),
+    beams("12:10:00", leaves, 2),
+    still("12:10:15", "14:59:55"),
+    beams("15:00:00", enters, 2),
+    beams("15:02:00", enters, pace: 30ms) + beams("15:18:00", leaves, pace: 30ms),
+    beams("15:20:00", leaves, 2),
+    motion("15:20:15", "still") + motion("18:00:00", "still"),
+  ]
+  expect report_of(2, parts) == """
+    From Mon 2027-01-04 10:00:00 UTC to Mon 2027-01-04 18:00:00 UTC
+    Capacity: 2 people
+    Above capacity: 2 of 2 gatherings, for 16m 00s in all. Highest likely peak: 3.
+
+    Gatherings
+    Began                         Lasted  Likely peak  Above capacity  Notes
+    Mon 2027-01-04 12:00:10 UTC   9m 50s            3        under 1s  overflow between 12:05:00 and 12:05:00
+    Mon 2027-01-04 15:00:10 UTC  19m 50s            3         16m 00s  overflow between 15:02:00 and 15:18:00
+
+    Corrections
+    None.
+
+    Sensors
+    The beams saw 6 entries, 6 exits and 0 turnbacks.
+    The room was known to be empty 3 times.
+
+    """
+}

@@ -346,3 +346,47 @@ test "raising --min-people doesn't make a false overflow trusted" {
   expect findings(printed)[0].starts_with("Uncertain, so counted apart: 1 gathering, with 1 above")
   expect printed.contains("; uncertain: no crossing for over an hour\n")
 }
+
+test "with --min-people 1, one person is a gathering, and a lull while they're alone counts" {
+  parts = [
+    still("08:00:00", "08:59:55"),
+    beams("09:00:00", enters) + beams("09:05:00", leaves),
+    still("09:05:05", "11:59:55"),
+    beams("12:00:00", enters),
+    beams("13:30:00", enters, 2),
+    beams("13:50:00", leaves, 3),
+    motion("13:50:25", "still") + motion("16:00:00", "still"),
+  ]
+  expect report_of(2, parts, min_people: 1, with_overview: true) == """
+    From Mon 2027-01-04 08:00:00 UTC to Mon 2027-01-04 16:00:00 UTC
+    Capacity: 2 people
+    Above capacity: 0 of 1 gathering, for 0s in all. Highest likely peak: 1.
+    Uncertain, so counted apart: 1 gathering, with 1 above capacity, for 19m 50s in all. Highest likely peak: 3.
+
+    Days of the week
+    Day  Overflow days  Likely peak  Above capacity  Uncertain
+    Mon         0 of 1            -               -    19m 50s
+
+    Worst hours
+    Hour       Overflow days  Likely peak  Above capacity  Uncertain
+    Mon 13:00         0 of 1            -               -    19m 50s
+
+    Room sizes
+    Capacity  Overflow days  Gatherings above  Above capacity  Uncertain
+    2                0 of 1                 0               -    19m 50s
+    For at most one overflow day in twenty, counting uncertain gatherings, the room must hold 3 people.
+
+    Gatherings
+    Began                            Lasted  Likely peak  Above capacity  Notes
+    Mon 2027-01-04 09:00:00 UTC      5m 00s            1               -
+    Mon 2027-01-04 12:00:00 UTC  1h 50m 20s            3         19m 50s  overflow between 13:30:10 and 13:50:00; uncertain: no crossing for over an hour
+
+    Corrections
+    None.
+
+    Sensors
+    The beams saw 4 entries, 4 exits and 0 turnbacks.
+    The room was known to be empty 3 times.
+
+    """
+}
