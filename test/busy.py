@@ -4,26 +4,17 @@
 The bounds record the accuracy that README.md gives. If they change, change it too.
 """
 import collections
-import datetime
 import itertools
-import os
 import random
-import re
 import statistics
-import subprocess
+
+from roomfull import ENTERS, LEAVES, beams, log_of, reported, run, trusted
 
 CAPACITY = 12
 DAYS = 28
 TRIALS = 20
 PRAYER_HOURS = [6, 9, 13, 16, 19]
-START = datetime.datetime(2027, 1, 4)
-BEAMS = {
-    1: ["outer break", "inner break", "outer clear", "inner clear"],
-    -1: ["inner break", "outer break", "inner clear", "outer clear"],
-}
-SECONDS_IN = {"h": 3600, "m": 60, "s": 1}
 
-Totals = collections.namedtuple("Totals", "gatherings above peak")
 Accuracy = collections.namedtuple("Accuracy", "reported trusted false_overflows")
 
 
@@ -57,43 +48,14 @@ def simulate(rng, visitors, hours, share_missed):
     events, above = [(-3600, "motion still"), (end, "motion still")], 0
     for (at, sign), inside, until in zip(crossings, counts, next_times):
         if rng.random() >= share_missed:
-            events += [(at + index * 0.2, signal) for index, signal in enumerate(BEAMS[sign])]
+            events += beams(ENTERS if sign == 1 else LEAVES, at, 0.2)
         if inside == 0:
             events.append((at + 0.8, "motion still"))
         elif inside == sign:
             events.append((at + 0.8, "motion moving"))
         if inside > CAPACITY:
             above += until - at
-    return "".join(f"{stamp(at)} {signal}\n" for at, signal in sorted(events)), above, max(counts)
-
-
-def stamp(seconds):
-    return (START + datetime.timedelta(seconds=seconds)).isoformat(timespec="milliseconds") + "Z"
-
-
-def run(log, *options, capacity=CAPACITY):
-    command = [os.environ["PROGRAM"], "--capacity", str(capacity), *options]
-    return subprocess.check_output(command, input=log, text=True, env={**os.environ, "TZ": "UTC"})
-
-
-def totals(report, opening):
-    """Returns the figures in the summary's line with this opening, which is left out if they're zero."""
-    line = re.search(f"^{opening}.*", report, re.M)
-    if not line:
-        return Totals(0, 0, 0)
-    figures = re.search(r" ([\d,]+) gathering.* for (.*) in all.* peak: (\d+)", line[0])
-    above = sum(int(part[:-1]) * SECONDS_IN[part[-1]] for part in figures[2].split())
-    return Totals(int(figures[1].replace(",", "")), above, int(figures[3]))
-
-
-def trusted(report):
-    return totals(report, "Above capacity")
-
-
-def reported(report):
-    """Returns the trusted and uncertain totals together."""
-    gatherings, above, peak = zip(trusted(report), totals(report, "Uncertain"))
-    return Totals(sum(gatherings), sum(above), max(peak))
+    return log_of(sorted(events)), above, max(counts)
 
 
 def summarize(title, shares):
@@ -107,12 +69,12 @@ def measure(title, trials, *options):
     and by how many people each run overflows, as trusted, a room that just holds its true peak."""
     above, trusted_gatherings, trusted_above, false_overflows = [], [], [], []
     for log, true_above, true_peak in trials:
-        report = run(log, *options)
+        report = run(log, CAPACITY, *options)
         whole, part = reported(report), trusted(report)
         above.append(whole.above / true_above)
         trusted_gatherings.append(part.gatherings / whole.gatherings)
         trusted_above.append(part.above / whole.above)
-        excess = trusted(run(log, *options, capacity=true_peak)).peak - true_peak
+        excess = trusted(run(log, true_peak, *options)).peak - true_peak
         if excess > 0:
             false_overflows.append(excess)
 
@@ -126,7 +88,7 @@ def measure(title, trials, *options):
 
 def check_perfect_counter(visitors, hours):
     log, true_above, true_peak = simulate(random.Random(0), visitors, hours, share_missed=0)
-    _, above, peak = reported(run(log))
+    _, above, peak = reported(run(log, CAPACITY))
     assert (above, peak) == (true_above, true_peak)
 
 

@@ -1,11 +1,8 @@
 #!/usr/bin/env python3
 """Runs --by-gathering on a log with 50,000 gatherings and 100,000 corrections."""
 import datetime
-import os
-import subprocess
 
-ENTERS = ["outer break", "inner break", "outer clear", "inner clear"]
-LEAVES = ["inner break", "outer break", "inner clear", "outer clear"]
+from roomfull import ENTERS, LEAVES, START, run
 
 
 def crossing(minute, signals, pace_ms=200):
@@ -26,15 +23,12 @@ HOUR = [
 
 
 def main():
-    first = datetime.datetime(2027, 1, 4)
-    hours = [first + datetime.timedelta(hours=n) for n in range(50_000)]
+    hours = [START + datetime.timedelta(hours=n) for n in range(50_000)]
     stamps = [f"{hour:%Y-%m-%dT%H}" for hour in hours]
     log = "".join(f"{stamp}:{clock}Z {signal}\n" for stamp in stamps for clock, signal in HOUR)
     log = f"2027-01-03T23:00:00Z motion still\n{log}{stamps[-1]}:59:00Z motion moving\n"
 
-    command = [os.environ["PROGRAM"], "--capacity", "2", "--by-gathering"]
-    env = {**os.environ, "TZ": "UTC0"}
-    report = subprocess.check_output(command, input=log, text=True, env=env, timeout=50)
+    report = run(log, 2, "--by-gathering", zone="UTC0")
     _, gatherings, corrections, _ = report.split("\n\n")
 
     rows, outside = [], []

@@ -1,18 +1,13 @@
 #!/usr/bin/env python3
 """Runs --overview on the longest log that there can be, and on a very full one."""
 import datetime
-import os
-import subprocess
 
-ENTERS = ["outer break", "inner break", "outer clear", "inner clear"]
-LEAVES = ["inner break", "outer break", "inner clear", "outer clear"]
+from roomfull import ENTERS, LEAVES, run
 
 
 def overview(log, zone):
     """Returns the lines of the three tables, with single spaces between their cells."""
-    command = [os.environ["PROGRAM"], "--capacity", "1", "--overview"]
-    env = {**os.environ, "TZ": zone}
-    report = subprocess.check_output(command, input=log, text=True, env=env, timeout=50)
+    report = run(log, 1, "--overview", zone=zone)
     tables = "\n".join(report.split("\n\n")[1:4])
     return [" ".join(line.split()) for line in tables.splitlines()]
 

@@ -4,27 +4,23 @@
 Here the room empties between all prayers, which is the easy case. busy.py has the hard one.
 """
 import datetime
-import os
 import random
 import re
-import subprocess
+
+from roomfull import ENTERS, LEAVES, START, TURNS_BACK, beams, log_of, reported, run, trusted
 
 CAPACITY = 12
 DAYS = 365
 PRAYER_HOURS = [6, 9, 13, 16, 19]
-START = datetime.datetime(2027, 1, 4)
-SIGNALS = {"O": "outer break", "o": "outer clear", "I": "inner break", "i": "inner clear"}
-ENTRY, EXIT, TURNBACK = "OIoi", "IOio", "OIio"
 
 rng = random.Random(1)
 
 
-def beams(sequence, at, seconds):
-    gap = seconds / (len(sequence) - 1)
-    return [(at + gap * index, SIGNALS[letter]) for index, letter in enumerate(sequence)]
+def passage(signals, at, seconds):
+    return beams(signals, at, gap=seconds / (len(signals) - 1))
 
 
-def file_through(sequence, people, now):
+def file_through(signals, people, now):
     """Returns when the people really crossed, which of those times were missed, and the log."""
     times, missed, events = [], [], []
     while len(times) < people:
@@ -33,18 +29,18 @@ def file_through(sequence, people, now):
         if luck < 0.08 and len(times) + 2 <= people:  # Two people close together.
             times += [now, now]
             missed.append(now)
-            events += beams(sequence, now, rng.uniform(1.2, 3))
+            events += passage(signals, now, rng.uniform(1.2, 3))
         elif luck < 0.12:  # A swinging bag.
-            events += beams(rng.choice([ENTRY, EXIT]), now, 0.1)
+            events += passage(rng.choice([ENTERS, LEAVES]), now, 0.1)
         elif luck < 0.20:
-            events += beams(TURNBACK, now, 2)
+            events += passage(TURNS_BACK, now, 2)
         elif luck < 0.22:  # Someone who is missed altogether.
             times.append(now)
             missed.append(now)
         else:  # One person, who may dawdle. The log loses a line now and then.
             times.append(now)
             seconds = 2 if luck < 0.26 else rng.uniform(0.4, 1.2)
-            events += [event for event in beams(sequence, now, seconds) if rng.random() > 0.002]
+            events += [event for event in passage(signals, now, seconds) if rng.random() > 0.002]
     return times, missed, events
 
 
@@ -54,8 +50,8 @@ def simulate(days):
     events, everyone, detectable = [(0, "motion still")], {}, {}
     for hour in (day * 24 + hour for day in range(days) for hour in PRAYER_HOURS):
         people = rng.randint(5, 22)
-        arrivals, missed_in, coming = file_through(ENTRY, people, hour * 3600)
-        departures, missed_out, going = file_through(EXIT, people, arrivals[-1] + 600)
+        arrivals, missed_in, coming = file_through(ENTERS, people, hour * 3600)
+        departures, missed_out, going = file_through(LEAVES, people, arrivals[-1] + 600)
         events += coming + going
         events += [(arrivals[0] + 2, "motion moving"), (departures[-1] + 20, "motion still")]
         everyone[hour] = (arrivals.copy(), departures.copy())
@@ -67,12 +63,7 @@ def simulate(days):
         detectable[hour] = (arrivals, departures)
 
     events.append((days * 86400, "motion still"))
-    log = "".join(f"{stamp(at)} {signal}\n" for at, signal in sorted(events))
-    return log, everyone, detectable
-
-
-def stamp(seconds):
-    return (START + datetime.timedelta(seconds=seconds)).isoformat(timespec="milliseconds") + "Z"
+    return log_of(sorted(events)), everyone, detectable
 
 
 def reported_peaks(report):
@@ -81,16 +72,6 @@ def reported_peaks(report):
         hour = (datetime.datetime.fromisoformat(began) - START) // datetime.timedelta(hours=1)
         peaks[hour] = max(peaks.get(hour, 0), int(peak))
     return peaks
-
-
-def totals(report):
-    """Returns the number of gatherings and their seconds above capacity: trusted, then uncertain."""
-    lines = re.findall(r" ([\d,]+) gathering.* for (.*) in all", report)
-    return [(int(number.replace(",", "")), seconds_in(length)) for number, length in lines]
-
-
-def seconds_in(length):
-    return sum(int(part[:-1]) * {"h": 3600, "m": 60, "s": 1}[part[-1]] for part in length.split())
 
 
 def compare(report, title, prayers):
@@ -103,15 +84,14 @@ def compare(report, title, prayers):
         for arrivals, departures in prayers.values()
         if len(arrivals) > CAPACITY
     )
-    share = sum(above for _, above in totals(report)) / true_above
+    share = reported(report).above / true_above
     print(f"{title}: {close:.1%} of peaks are within one, and {share:.1%} of the overflow is reported")
     return close, share
 
 
 def main():
     log, everyone, detectable = simulate(DAYS)
-    command = [os.environ["PROGRAM"], "--capacity", str(CAPACITY)]
-    report = subprocess.check_output(command, input=log, text=True, env={**os.environ, "TZ": "UTC"})
+    report = run(log, CAPACITY)
     assert reported_peaks(report).keys() <= everyone.keys(), "a gathering was made up"
 
     close, share = compare(report, "The whole truth", everyone)
@@ -122,8 +102,12 @@ def main():
     assert close >= 0.85
     assert 0.9 <= share <= 1.05
 
-    for title, trusted, uncertain in zip(["gatherings", "reported overflow"], *totals(report)):
-        share = trusted / (trusted + uncertain)
+    whole, part = reported(report), trusted(report)
+    assert part.gatherings < whole.gatherings, "no gathering was uncertain"
+    for title, share in [
+        ("gatherings", part.gatherings / whole.gatherings),
+        ("reported overflow", part.above / whole.above),
+    ]:
         print(f"Trusted: {share:.1%} of the {title}")
         assert share >= 0.99
 
