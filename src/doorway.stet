@@ -1,5 +1,6 @@
 // Reads the beams' breaks and clears as entries, exits and turnbacks.
 import ./sensor_log { Beam, Event, SensorLog, Signal }
+import ./spans { Span, Timed, follow_in_turn, in_time_order }
 
 part proofs/doorway
 
@@ -21,10 +22,8 @@ pub table Doubt | description: Str {
 // `at` is when the doorway was clear again.
 pub data Crossing { at: Moment, direction: Direction, doubt: Doubt }
 
-pub spec fn in_time_order(crossings: [Crossing]) -> Bool {
-  every i in 0..crossings.size {
-    every j in 0..i { crossings[j].at <= crossings[i].at }
-  }
+pub Crossing is Timed {
+  fn time(self) -> Moment { @at }
 }
 
 // One person at a walk blocks the beams for about half a second.
@@ -33,16 +32,6 @@ const slowest_walk = 1500ms
 
 // A crowd or a suitcase in the doorway can hide any number of crossings.
 const shortest_blockage = 1m
-
-pub data Blockage { began: Moment, length: Duration }
-
-pub fn Blockage.ended(self) -> Moment { @began + @length }
-
-pub spec fn follow_in_turn(blockages: [Blockage]) -> Bool {
-  every i, blockage in blockages {
-    blockage.length >= 0s and every j in 0..i { blockages[j].ended() <= blockage.began }
-  }
-}
 
 // A clean crossing breaks each beam once and clears it once.
 const clean_changes = 4
@@ -75,8 +64,8 @@ table direction_of(first_broken: Beam, last_cleared: Beam) -> Direction? {
 pub type Doorway {
   pub readonly crossings: List<Crossing> = [],
   pub readonly turnbacks: Int = 0,
-  pub readonly repeated_signals: Int = 0,  // Each one means that the log lost a line.
-  pub readonly blockages: List<Blockage> = [],
+  pub readonly repeated_signals: Int = 0,   // Each one means that the log lost a line.
+  pub readonly blockages: List<Span> = [],  // Those that ended. See also `blocked_since`.
   is_outer_broken: Bool = false,
   is_inner_broken: Bool = false,
   passage: Passage? = none,
@@ -125,11 +114,11 @@ pub spec fn opening_time(events: [Event]) -> Moment? {
 }
 
 // Each passage that ended after a minute or more.
-pub spec fn blockages_in(events: [Event]) -> [Blockage] {
+pub spec fn blockages_in(events: [Event]) -> [Span] {
   last = events.last() else return []
   earlier = events[..events.size - 1]
   if is_left_clear(events) and opening_time(earlier) is some(began) and last.at - began >= 1m {
-    blockages_in(earlier) + [Blockage { began, length: last.at - began }]
+    blockages_in(earlier) + [Span { start: began, end: last.at }]
   } else {
     blockages_in(earlier)
   }
@@ -188,7 +177,7 @@ pub fn Doorway.of(log: SensorLog) -> Doorway {
 
     invariant doorway.blocked_since() == opening_time(log.events[..index])
     invariant every blockage in doorway.blockages {
-      index > 0 and blockage.ended() <= (doorway.blocked_since() else log.events[index - 1].at)
+      index > 0 and blockage.end <= (doorway.blocked_since() else log.events[index - 1].at)
     }
 
     invariant every first in 0..index {
@@ -216,7 +205,7 @@ pub fn Doorway.blocked_since(self) -> Moment? { @passage?.began }
 
 pub spec fn Doorway.is_blocked_throughout(self, start: Moment, end: Moment) -> Bool {
   (@blocked_since() is some(since) and since <= start)
-    or any blockage in @blockages { blockage.began <= start and end <= blockage.ended() }
+    or any blockage in @blockages { blockage.start <= start and end <= blockage.end }
 }
 
 // Both moments are included. A passage that never ends is a blockage, however late it began.
@@ -224,12 +213,12 @@ pub fn Doorway.is_blocked_between(self, start: Moment, end: Moment) -> Bool {
   claim if follow_in_turn(@blockages) {
     result
       == ((@blocked_since() is some(since) and since <= end)
-        or any blockage in @blockages { blockage.began <= end and start <= blockage.ended() })
+        or any blockage in @blockages { blockage.start <= end and start <= blockage.end })
   }
 
   if @blocked_since() is some(since) and since <= end { return true }
-  next = @blockages.partition_point(blockage => blockage.ended() < start)
-  @blockages.get(next) is some(blockage) and blockage.began <= end
+  next = @blockages.partition_point(blockage => blockage.end < start)
+  @blockages.get(next) is some(blockage) and blockage.start <= end
 }
 
 fn Doorway.observe(edit self, event: Event) {
@@ -260,7 +249,7 @@ fn Doorway.observe(edit self, event: Event) {
   claim if @passage is some(passage) { passage.began == ((old @passage)?.began else event.at) }
   claim @blockages
     == if old @passage is some(passage) and @passage is none and event.at - passage.began >= 1m {
-      old @blockages + [Blockage { began: passage.began, length: event.at - passage.began }]
+      old @blockages + [Span { start: passage.began, end: event.at }]
     } else {
       old @blockages
     }
@@ -308,7 +297,7 @@ fn Doorway.set_beam(edit self, beam: Beam, is_broken: Bool, at: Moment) {
   }
 
   if passage.length() >= shortest_blockage {
-    @blockages.push(Blockage { began: passage.began, length: passage.length() })
+    @blockages.push(Span { start: passage.began, end: at })
   }
 
   @passage = none

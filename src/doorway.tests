@@ -1,3 +1,4 @@
+import ./fixtures { span }
 import ./log_lines { beams_from, log_of }
 
 // log_lines.tests says what the letters of a sequence mean.
@@ -58,7 +59,7 @@ test "a passage whose last line is lost runs on into the next" {
 
 test "a passage of a minute is a blockage, however it ends" {
   sequence = each("OIoi", "OIio")
-  expect after(sequence, 20s).blockages == [Blockage { began: Moment.epoch(), length: 1m }]
+  expect after(sequence, 20s).blockages == [span(0, 60)]
   expect after(sequence, 19s).blockages.is_empty()
 }
 

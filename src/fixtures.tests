@@ -1,6 +1,6 @@
 // Spans and crossings for the tests of a single step. A time is in seconds since the epoch.
 import ./doorway { Crossing, Direction }
-import ./stillness { Span }
+import ./spans { Span }
 
 pub fn span(start: Int, end: Int) -> Span {
   Span { start: Moment.from_seconds(start), end: Moment.from_seconds(end) }

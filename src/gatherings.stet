@@ -1,7 +1,7 @@
 // Groups the head count into gatherings, and says how far each one can be trusted.
 import ./doorway { Doorway }
 import ./head_count { Level }
-import ./stillness { Span }
+import ./spans { Span, are_apart_and_in_order, follow_in_turn }
 import ./stretches { Stretch }
 
 part proofs/gatherings
@@ -106,20 +106,14 @@ pub spec fn point_to_the_spells(found: [Gathering], levels: [Level], fewest: Int
   }
 }
 
-// One may start at the very moment that another ends.
-pub spec fn follow_in_turn(found: [Gathering]) -> Bool {
-  every i, gathering in found {
-    gathering.span.start <= gathering.span.end
-      and every j in 0..i { found[j].span.end <= gathering.span.start }
-  }
-}
-
 // A gathering is an unbroken spell with at least `min_people` inside. An overflow always is one.
 pub fn find(levels: [Level], capacity: Int, min_people: Int) -> List<Gathering> {
   claim are_the_gatherings(result, levels, capacity, min_people)
   claim point_to_their_levels(result, levels, capacity)
   claim point_to_the_spells(result, levels, min(min_people, capacity + 1))
-  claim if head_count.follow_in_turn(levels) { follow_in_turn(result) }
+  claim if follow_in_turn(levels.map(level => level.span)) {
+    follow_in_turn(result.map(gathering => gathering.span))
+  }
 
   // All of the time above capacity is reported, and no other time is.
   claim result.sum(gathering => gathering.micros_above) == micros_over(levels, capacity)
@@ -225,7 +219,7 @@ const most_trusted_crossings = 500
 
 // Returns the first reason that applies. `stretch` is the one that the gathering is in.
 pub fn Gathering.caveat(self, empty: [Span], door: Doorway, stretch: Stretch) -> Caveat? {
-  claim if stillness.are_apart_and_in_order(empty) {
+  claim if are_apart_and_in_order(empty) {
     (result is none)
       == (empty.any(span => span.end <= @span.start)
         and empty.any(span => @span.end <= span.start)

@@ -1,7 +1,7 @@
 // The corrected head count over a whole log, and the list of what was corrected.
-import ./doorway { Crossing, in_time_order }
+import ./doorway { Crossing }
 import ./drift
-import ./stillness { Span, are_apart_and_in_order }
+import ./spans { Span, Timed, are_apart_and_in_order, in_time_order }
 
 part proofs/head_count
 
@@ -11,14 +11,12 @@ pub data Level { span: Span, people: Int }
 // A crossing that was counted as `people` and not as one person. Zero means that it was removed.
 pub data Correction { crossing: Crossing, people: Int }
 
+pub Correction is Timed {
+  fn time(self) -> Moment { @crossing.at }
+}
+
 // How many crossings it adds or removes.
 pub fn Correction.amount(self) -> Int { (@people - 1).abs() }
-
-pub spec fn are_in_time_order(listed: [Correction]) -> Bool {
-  every i in 0..listed.size {
-    every j in 0..i { listed[j].crossing.at <= listed[i].crossing.at }
-  }
-}
 
 // Whether there's one level before each crossing and one after the last, and they fill the period.
 pub spec fn run_between_crossings(
@@ -32,13 +30,6 @@ pub spec fn run_between_crossings(
     and every k, crossing in crossings {
       all_levels[k].span.end == crossing.at and all_levels[k + 1].span.start == crossing.at
     }
-}
-
-pub spec fn follow_in_turn(all_levels: [Level]) -> Bool {
-  every i, level in all_levels {
-    level.span.start <= level.span.end
-      and every j in 0..i { all_levels[j].span.end <= level.span.start }
-  }
 }
 
 // Whether the crossings in `first..end` are just those after `empty[index - 1]` and before
@@ -188,7 +179,7 @@ pub spec fn are_the_corrections(
 pub fn corrections(crossings: [Crossing], corrected: [Level]) -> List<Correction> {
   require corrected.size == crossings.size + 1
   claim are_the_corrections(result, crossings, counts_in(corrected))
-  claim if in_time_order(crossings) { are_in_time_order(result) }
+  claim if in_time_order(crossings) { in_time_order(result) }
 
   // Every crossing either moves the head count by one person, or is listed with how far it does.
   claim every k, crossing in crossings {

@@ -1,7 +1,7 @@
 // Finds where so much was corrected that a gathering may be wrong or missing.
-import ./doorway { Crossing, in_time_order }
+import ./doorway { Crossing }
 import ./head_count { Correction }
-import ./stillness { Span, are_apart_and_in_order }
+import ./spans { Span, Timed, are_apart_and_in_order, in_time_order }
 import ./stretches
 
 // The span is from the first crossing of a stretch or a known empty time to its last.
@@ -53,7 +53,7 @@ pub fn find(
   corrections: [Correction],
   empty: [Span],
 ) -> List<HeavyCorrection> {
-  proved require in_time_order(crossings) and head_count.are_in_time_order(corrections)
+  proved require in_time_order(crossings) and in_time_order(corrections)
   proved require are_apart_and_in_order(empty)
   claim are_the_heavy_corrections(result, crossings, corrections, empty)
 
@@ -63,15 +63,11 @@ pub fn find(
 
     add_if_heavy(
       edit found,
-      stretches.within(crossings, seen => seen.at, empty, index),
-      stretches.within(corrections, listed => listed.crossing.at, empty, index),
+      stretches.within(crossings, empty, index),
+      stretches.within(corrections, empty, index),
     )
     if empty.get(index) is some(span) {
-      add_if_heavy(
-        edit found,
-        during(crossings, seen => seen.at, span),
-        during(corrections, listed => listed.crossing.at, span),
-      )
+      add_if_heavy(edit found, during(crossings, span), during(corrections, span))
     }
   }
 
@@ -88,14 +84,11 @@ fn add_if_heavy(edit found: List<HeavyCorrection>, seen: [Crossing], listed: [Co
   }
 }
 
-fn during<T: Equal>(items: [T], time_of: fn(T) -> Moment, span: Span) -> [T] {
-  proved require span.start <= span.end and every i in 0..items.size {
-    every j in 0..i { time_of(items[j]) <= time_of(items[i]) }
-  }
+fn during<T: Timed + Equal>(items: [T], span: Span) -> [T] {
+  proved require span.start <= span.end and in_time_order(items)
+  claim result == items.filter(item => span.start <= item.time() <= span.end)
 
-  claim result == items.filter(item => span.start <= time_of(item) <= span.end)
-
-  first = items.partition_point(item => time_of(item) < span.start)
-  end = items.partition_point(item => time_of(item) <= span.end)
+  first = items.partition_point(item => item.time() < span.start)
+  end = items.partition_point(item => item.time() <= span.end)
   items[first..end]
 }

@@ -1,6 +1,7 @@
 // Places each correction in the gathering in which it happened.
 import ./gatherings { Gathering }
 import ./head_count { Correction }
+import ./spans { follow_in_turn }
 
 pub data Placement {
   under: List<List<Correction>>,  // One list for each gathering.
@@ -16,7 +17,7 @@ spec fn place_of(correction: Correction, found: [Gathering]) -> Int? {
 }
 
 pub fn Placement.of(corrections: [Correction], found: [Gathering]) -> Placement {
-  proved require gatherings.follow_in_turn(found)
+  proved require follow_in_turn(found.map(gathering => gathering.span))
 
   // Each goes under the first gathering in which it happened, if any, and they keep their order.
   claim result.under.size == found.size

@@ -1,7 +1,7 @@
 // Places corrections among made-up gatherings, and then checks whole reports with --by-gathering.
 import ./doorway { Crossing }
 import ./log_lines { beams, enters, leaves, motion, on, report_of, still }
-import ./stillness { Span }
+import ./spans { Span }
 
 fn moment(micros: Int) -> Moment { Moment.epoch() + 1us * micros }
 

@@ -6,7 +6,7 @@ import ./head_count { Correction }
 import ./overview { Overview }
 import ./placement { Placement }
 import ./room_sizes { RoomSizes }
-import ./stillness { Span }
+import ./spans { Span, follow_in_turn }
 import ./survey { Survey }
 import ./week { Hours, Row, Tally }
 
@@ -16,7 +16,8 @@ pub fn write(
   with_overview: Bool = false,
   by_gathering: Bool = false,
 ) -> Text {
-  proved require found.links_its_levels() and gatherings.follow_in_turn(found.gatherings)
+  proved require found.links_its_levels()
+    and follow_in_turn(found.gatherings.map(gathering => gathering.span))
 
   var sections: List<Text> = [summary(found, local)]
   if with_overview {
@@ -222,7 +223,7 @@ fn corrections_table(corrections: [Correction], empty: [Span], local: Zone) -> T
 }
 
 fn seen_then(correction: Correction, empty: [Span]) -> Text {
-  if stillness.is_during(empty, correction.crossing.at) {
+  if spans.is_during(empty, correction.crossing.at) {
     "came while the room was known to be empty"
   } else {
     correction.crossing.doubt.description
@@ -248,8 +249,8 @@ fn sensor_tally(found: Survey, local: Zone) -> Text {
   }
 
   for blockage in door.blockages {
-    began = date_and_time(blockage.began, local)
-    text.add("The doorway was blocked for {length(blockage.length)} from {began}.\n")
+    began = date_and_time(blockage.start, local)
+    text.add("The doorway was blocked for {length(blockage.length())} from {began}.\n")
   }
 
   if door.blocked_since() is some(since) {

@@ -1,4 +1,4 @@
-import ./stillness { Span }
+import ./spans { Span }
 
 test "19 days allow no overflow day, 20 to 39 allow one, and 40 allow two" {
   expect [0, 19, 20, 39, 40, 60].map(days => needed_size([9, 14, 7], days, capacity: 4))

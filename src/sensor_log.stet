@@ -2,12 +2,17 @@
 //
 //     2027-01-08T12:04:31.250Z outer break
 import time
+import ./spans { Timed, in_time_order }
 
 // The outer beam is on the corridor's side of the door, and the inner one is on the room's.
 pub type Beam = outer | inner
 
 pub type Signal = broken(Beam) | cleared(Beam) | still | moving
 pub data Event { at: Moment, signal: Signal }
+
+pub Event is Timed {
+  fn time(self) -> Moment { @at }
+}
 
 type Sensor = outer | inner | motion
 
@@ -29,9 +34,7 @@ pub type SensorLog {
   pub readonly events: List<Event>,
   latest: [Event?; 3],  // Each sensor's last event.
 }
-  claim every i in 0..@events.size {
-    every j in 0..i { @events[j].at <= @events[i].at }
-  }
+  claim in_time_order(@events)
   claim every sensor: Sensor { @latest[Int(sensor)] == latest_of(@events, sensor) }
 
 spec fn latest_of(events: [Event], sensor: Sensor) -> Event? {

@@ -1,7 +1,7 @@
 // Finds the long times without a crossing, in which the counter may not have been counting.
-import ./doorway { Crossing, in_time_order }
+import ./doorway { Crossing }
 import ./head_count { Level }
-import ./stillness { Span }
+import ./spans { Span, in_time_order }
 
 // A prayer room is used every day.
 const longest_likely_silence = 24h

@@ -1,16 +1,7 @@
 // Finds when the room is known to be empty, from the motion sensor's long stillness.
-import ./doorway { Crossing, in_time_order }
+import ./doorway { Crossing }
 import ./sensor_log { Event, SensorLog }
-
-pub data Span { start: Moment, end: Moment }
-
-pub fn Span.length(self) -> Duration { @end - @start }
-
-pub spec fn are_apart_and_in_order(spans: [Span]) -> Bool {
-  every i in 0..spans.size {
-    spans[i].start <= spans[i].end and every j in 0..i { spans[j].end < spans[i].start }
-  }
-}
+import ./spans { Span, are_apart_and_in_order, in_time_order }
 
 // The beams see the first arrival before the motion sensor does, and the last leaver after it. So
 // this much at each end of a stillness isn't known to be empty.
@@ -240,13 +231,4 @@ fn has_crossing(crossings: [Crossing], after: Moment, until: Moment) -> Bool {
 
   next = crossings.partition_point(crossing => crossing.at <= after)
   crossings.get(next) is some(crossing) and crossing.at <= until
-}
-
-// The spans have to be in order, as `known_empty` returns them.
-pub fn is_during(spans: [Span], at: Moment) -> Bool {
-  claim if are_apart_and_in_order(spans) {
-    result == any span in spans { span.start <= at <= span.end }
-  }
-
-  spans.get(spans.partition_point(span => span.end < at)) is some(next) and next.start <= at
 }

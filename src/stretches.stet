@@ -1,7 +1,7 @@
 // What the beams saw between one known empty time and the next, and how much of it was corrected.
-import ./doorway { Crossing, in_time_order }
+import ./doorway { Crossing }
 import ./head_count { Correction }
-import ./stillness { Span, are_apart_and_in_order }
+import ./spans { Span, Timed, are_apart_and_in_order, in_time_order }
 
 pub data Stretch {
   entries: Size,  // These two are before any correction.
@@ -62,13 +62,13 @@ spec fn are_in_one_stretch(at: Moment, other: Moment, empty: [Span]) -> Bool {
 
 // Returns the stretch before each empty time, and then the one after the last.
 pub fn find(crossings: [Crossing], corrections: [Correction], empty: [Span]) -> List<Stretch> {
-  proved require in_time_order(crossings) and head_count.are_in_time_order(corrections)
+  proved require in_time_order(crossings) and in_time_order(corrections)
   proved require are_apart_and_in_order(empty)
   claim are_the_stretches(result, crossings, corrections, empty)
 
   List.filled_by(empty.size + 1, index => {
-    own = within(crossings, seen => seen.at, empty, index)
-    listed = within(corrections, each => each.crossing.at, empty, index)
+    own = within(crossings, empty, index)
+    listed = within(corrections, empty, index)
     Stretch {
       entries: own.count(seen => seen.direction is :entry),
       exits: own.count(seen => seen.direction is :exit),
@@ -78,17 +78,14 @@ pub fn find(crossings: [Crossing], corrections: [Correction], empty: [Span]) -> 
 }
 
 // Returns the items that are in one stretch.
-pub fn within<T: Equal>(items: [T], time_of: fn(T) -> Moment, empty: [Span], index: Int) -> [T] {
-  proved require every i in 0..items.size {
-    every j in 0..i { time_of(items[j]) <= time_of(items[i]) }
-  }
-
+pub fn within<T: Timed + Equal>(items: [T], empty: [Span], index: Int) -> [T] {
+  proved require in_time_order(items)
   proved require are_apart_and_in_order(empty)
   require 0 <= index <= empty.size
-  claim result == items.filter(item => is_within(time_of(item), empty, index))
+  claim result == items.filter(item => is_within(item.time(), empty, index))
 
-  first = items.partition_point(item => index > 0 and time_of(item) <= empty[index - 1].end)
-  end = items.partition_point(item => index == empty.size or time_of(item) < empty[index].start)
+  first = items.partition_point(item => index > 0 and item.time() <= empty[index - 1].end)
+  end = items.partition_point(item => index == empty.size or item.time() < empty[index].start)
   items[first..end]
 }
 

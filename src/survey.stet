@@ -5,7 +5,8 @@ import ./head_count { Correction, Level }
 import ./heavy_corrections { HeavyCorrection }
 import ./sensor_log { SensorLog }
 import ./silences
-import ./stillness { Span, StillFor }
+import ./spans { Span, are_apart_and_in_order, follow_in_turn }
+import ./stillness { StillFor }
 import ./stretches { StillCrowd, Stretch }
 
 part proofs/survey
@@ -41,7 +42,7 @@ pub fn Survey.of(log: SensorLog, room: Room) -> Survey? {
       and doorway.are_the_crossings(survey.doorway.crossings, log.events)
       and survey.doorway.blockages == doorway.blockages_in(log.events)
       and survey.doorway.blocked_since() == doorway.opening_time(log.events)
-      and stillness.are_apart_and_in_order(survey.empty)
+      and are_apart_and_in_order(survey.empty)
       and stillness.are_the_empty_times(
         survey.empty, log.events, survey.doorway.crossings, room.still_for,
       )
@@ -81,7 +82,7 @@ pub fn Survey.of(log: SensorLog, room: Room) -> Survey? {
       and survey.gatherings.sum(gathering => gathering.micros_above)
         == gatherings.micros_over(survey.levels, room.capacity)
       and survey.links_its_levels()
-      and gatherings.follow_in_turn(survey.gatherings)
+      and follow_in_turn(survey.gatherings.map(gathering => gathering.span))
   }
 
   // The wholes are the gatherings for a minimum of at most two people.
@@ -206,9 +207,7 @@ spec fn Survey.first_reason(self, gathering: Gathering, whole: Gathering) -> Cav
 
 spec fn Survey.is_near_blockage(self, span: Span) -> Bool {
   (@doorway.blocked_since() is some(since) and since - span.end <= 10m)
-    or @doorway.blockages.any(
-      near => near.began - span.end <= 10m and span.start - near.ended() <= 10m
-    )
+    or @doorway.blockages.any(near => near.start - span.end <= 10m and span.start - near.end <= 10m)
 }
 
 pub spec fn Survey.links_its_levels(self) -> Bool {
@@ -221,8 +220,8 @@ spec fn Survey.points_to_its_spells(self) -> Bool {
 }
 
 spec fn Survey.is_consistent(self) -> Bool {
-  stillness.are_apart_and_in_order(@empty)
-    and doorway.follow_in_turn(@doorway.blockages)
+  are_apart_and_in_order(@empty)
+    and follow_in_turn(@doorway.blockages)
     and stretches.are_the_stretches(@stretches, @doorway.crossings, @corrections, @empty)
 }
 

@@ -1,6 +1,6 @@
 // Places spans of time in the days and hours that a zone's clocks show.
 import zone { Zone }
-import ./stillness { Span }
+import ./spans { Span }
 
 // A span in which the clocks weren't changed, as they showed it. It includes its start but not its
 // end, and both are in microseconds since a Monday's midnight.

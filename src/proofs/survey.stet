@@ -2,7 +2,7 @@ part of survey
 
 // Whether the levels run on without a gap, and are zero whenever the room is known to be empty.
 spec fn Survey.has_sound_levels(self) -> Bool {
-  head_count.follow_in_turn(@levels)
+  follow_in_turn(@levels.map(level => level.span))
     and (every k in 1..@levels.size { @levels[k - 1].span.end == @levels[k].span.start })
     and every level in @levels {
       every span in @empty {
