@@ -1,4 +1,5 @@
 // The warning that people may have been keeping still.
+import ./fixtures { crossings_at, span }
 import ./log_lines { beams, empty_morning_and_evening, enters, leaves, report_of, still }
 
 test "a congregation that keeps still is pointed out" {
@@ -112,4 +113,11 @@ test "it takes five people each way, and empty times with no crossing between th
     The room was known to be empty 7 times.
 
     """
+}
+
+test "one latecomer between two stillnesses keeps them apart, so neither has a crowd" {
+  crossings =
+    crossings_at([1, 2, 3, 4, 5, 25], :entry) + crossings_at([41, 42, 43, 44, 45, 46], :exit)
+  empty = [span(10, 20), span(30, 40)]
+  expect find(stretches.find(crossings, [], empty), empty).is_empty()
 }

@@ -13,10 +13,3 @@ test "a crossing in an empty room is in no stretch, even at its very ends" {
     Stretch { entries: 0, exits: 2 },
   ]
 }
-
-test "one latecomer between two stillnesses keeps them apart, so neither has a crowd" {
-  crossings =
-    crossings_at([1, 2, 3, 4, 5, 25], :entry) + crossings_at([41, 42, 43, 44, 45, 46], :exit)
-  empty = [span(10, 20), span(30, 40)]
-  expect still_crowds(find(crossings, [], empty), empty).is_empty()
-}

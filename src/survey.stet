@@ -6,8 +6,9 @@ import ./heavy_corrections { HeavyCorrection }
 import ./sensor_log { SensorLog }
 import ./silences
 import ./spans { Span, are_apart_and_in_order, follow_in_turn }
+import ./still_crowds { StillCrowd }
 import ./stillness { StillFor }
-import ./stretches { StillCrowd, Stretch }
+import ./stretches { Stretch }
 
 part proofs/survey
 
@@ -119,7 +120,7 @@ pub fn Survey.of(log: SensorLog, room: Room) -> Survey? {
 
   // Each crowd that may have kept still is pointed out, and no other is.
   claim if result is some(survey) {
-    stretches.are_the_still_crowds(survey.still_crowds, survey.stretches, survey.empty)
+    still_crowds.are_the_still_crowds(survey.still_crowds, survey.stretches, survey.empty)
   }
 
   // So is each stretch or empty time with 10 or more crossings added or removed.
@@ -159,7 +160,7 @@ pub fn Survey.of(log: SensorLog, room: Room) -> Survey? {
     corrections,
     gatherings: found,
     wholes: gatherings.find(levels, room.capacity, min(room.min_people, 2)),
-    still_crowds: stretches.still_crowds(tallies, empty),
+    still_crowds: still_crowds.find(tallies, empty),
     heavy_corrections: heavy_corrections.find(door.crossings, corrections, empty),
     silences: silences.find(levels),
   }
