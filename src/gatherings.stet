@@ -1,8 +1,9 @@
 // Groups the head count into gatherings, and says how far each one can be trusted.
 import ./doorway { Doorway }
 import ./head_count { Level }
+import ./heavy_corrections
 import ./spans { Span, are_apart_and_in_order, follow_in_turn }
-import ./stretches { Stretch }
+import ./stretches { Traffic }
 
 part proofs/gatherings
 
@@ -218,7 +219,7 @@ const blockage_reach = 10m
 const most_trusted_crossings = 500
 
 // Returns the first reason that applies. `stretch` is the one that the gathering is in.
-pub fn Gathering.caveat(self, empty: [Span], door: Doorway, stretch: Stretch) -> Caveat? {
+pub fn Gathering.caveat(self, empty: [Span], door: Doorway, stretch: Traffic) -> Caveat? {
   claim if are_apart_and_in_order(empty) {
     (result is none)
       == (empty.any(span => span.end <= @span.start)
@@ -237,5 +238,5 @@ pub fn Gathering.caveat(self, empty: [Span], door: Doorway, stretch: Stretch) ->
   }
 
   if stretch.crossings() > most_trusted_crossings { return :busy_stretch }
-  if stretch.corrected >= stretches.heavy_correction { :much_corrected } else { none }
+  if heavy_corrections.is_heavy(stretch) { :much_corrected } else { none }
 }

@@ -34,7 +34,7 @@ test "an overflow is a gathering even if it's smaller than the minimum" {
     == [minutes(1, 2)]
 }
 
-const quiet = Stretch { entries: 250, exits: 250 }
+const quiet = Traffic { entries: 250, exits: 250 }
 
 test "a gathering is trusted only between empty rooms, and without a long lull" {
   gathering = Gathering { span: minutes(10, 90), peak: 5, longest_lull: 1h }

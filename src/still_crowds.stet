@@ -2,7 +2,7 @@
 import ./doorway { Crossing }
 import ./head_count { Correction }
 import ./spans { Span, are_apart_and_in_order }
-import ./stretches { Stretch, are_the_stretches }
+import ./stretches { Traffic, are_the_stretches }
 
 // People who came in before a known empty time and left after it, so they may have been there.
 pub data StillCrowd { since: Moment, people: Int }
@@ -11,17 +11,17 @@ pub data StillCrowd { since: Moment, people: Int }
 const smallest_still_crowd = 5
 
 // Whether two stretches have only empty times between them, with no crossing from one to the next.
-spec fn are_neighbors(found: [Stretch], before: Int, after: Int) -> Bool {
+spec fn are_neighbors(found: [Traffic], before: Int, after: Int) -> Bool {
   0 <= before < after < found.size
     and every k in before + 1..after { found[k].entries == 0 and found[k].exits == 0 }
 }
 
-spec fn carried_over(before: Stretch, after: Stretch) -> Int {
+spec fn carried_over(before: Traffic, after: Traffic) -> Int {
   min(before.entries - before.exits, after.exits - after.entries)
 }
 
 // Whether the crowds are just those of five or more that carry over an empty time, in time order.
-pub spec fn are_the_still_crowds(crowds: [StillCrowd], found: [Stretch], empty: [Span]) -> Bool {
+pub spec fn are_the_still_crowds(crowds: [StillCrowd], found: [Traffic], empty: [Span]) -> Bool {
   if found.size != empty.size + 1 { return false }
 
   all_are_found = every before, span in empty {
@@ -48,7 +48,7 @@ pub spec fn are_the_still_crowds(crowds: [StillCrowd], found: [Stretch], empty: 
 // A warning never has more people than the beams saw enter before it and leave after it.
 pub proof fn no_crowd_is_made_up(
   crowds: [StillCrowd],
-  found: [Stretch],
+  found: [Traffic],
   crossings: [Crossing],
   corrections: [Correction],
   empty: [Span],
@@ -79,7 +79,7 @@ spec fn exits_after(at: Moment, crossings: [Crossing]) -> Int {
   crossings.count(seen => seen.direction is :exit and at < seen.at)
 }
 
-pub fn find(found: [Stretch], empty: [Span]) -> List<StillCrowd> {
+pub fn find(found: [Traffic], empty: [Span]) -> List<StillCrowd> {
   require found.size == empty.size + 1
   proved require are_apart_and_in_order(empty)
   claim are_the_still_crowds(result, found, empty)

@@ -1,47 +1,70 @@
-// What the beams saw between one known empty time and the next, and how much of it was corrected.
+// The known empty times cut a log into stretches. This totals what the beams saw in each stretch
+// and in each empty time, and how much of it was corrected.
 import ./doorway { Crossing }
 import ./head_count { Correction }
 import ./spans { Span, Timed, are_apart_and_in_order, in_time_order }
 
-pub data Stretch {
+pub data Traffic {
   entries: Size,  // These two are before any correction.
   exits: Size,
   corrected: Int = 0,  // How many crossings were added or removed.
+  span: Span? = none,  // From the first crossing to the last, if there are any.
 }
 
-// This many corrections are taken for a fault of the counter, and fewer for drift.
-pub const heavy_correction = 10
-
-pub fn Stretch.crossings(self) -> Int { @entries + @exits }
+pub fn Traffic.crossings(self) -> Int { @entries + @exits }
 
 // How many more came in than left.
-pub fn Stretch.surplus(self) -> Int { @entries - @exits }
+pub fn Traffic.surplus(self) -> Int { @entries - @exits }
 
 // Whether a moment is after `empty[index - 1]` and before `empty[index]`. The first stretch begins
 // with the log, and the last one ends with it.
-pub spec fn is_within(at: Moment, empty: [Span], index: Int) -> Bool {
+spec fn is_within(at: Moment, empty: [Span], index: Int) -> Bool {
   0 <= index <= empty.size
     and (index == 0 or empty[index - 1].end < at)
     and (index == empty.size or at < empty[index].start)
 }
 
 // Additions and removals don't cancel, and each person who is added counts.
-pub spec fn amount_of(corrections: [Correction]) -> Int {
+spec fn amount_of(corrections: [Correction]) -> Int {
   corrections.sum(listed => (listed.people - 1).abs())
 }
 
+spec fn is_the_traffic(traffic: Traffic, own: [Crossing], listed: [Correction]) -> Bool {
+  opaque
+  traffic.entries == own.count(seen => seen.direction is :entry)
+    and traffic.exits == own.count(seen => seen.direction is :exit)
+    and traffic.corrected == amount_of(listed)
+    and traffic.span?.start == own.first()?.at
+    and traffic.span?.end == own.last()?.at
+}
+
 pub spec fn are_the_stretches(
-  found: [Stretch],
+  found: [Traffic],
   crossings: [Crossing],
   corrections: [Correction],
   empty: [Span],
 ) -> Bool {
   found.size == empty.size + 1 and every index, stretch in found {
-    own = crossings.filter(seen => is_within(seen.at, empty, index))
-    stretch.entries == own.count(seen => seen.direction is :entry)
-      and stretch.exits == own.count(seen => seen.direction is :exit)
-      and stretch.corrected
-        == amount_of(corrections.filter(listed => is_within(listed.crossing.at, empty, index)))
+    is_the_traffic(
+      stretch,
+      crossings.filter(seen => is_within(seen.at, empty, index)),
+      corrections.filter(listed => is_within(listed.crossing.at, empty, index)),
+    )
+  }
+}
+
+pub spec fn is_the_traffic_while_empty(
+  found: [Traffic],
+  crossings: [Crossing],
+  corrections: [Correction],
+  empty: [Span],
+) -> Bool {
+  found.size == empty.size and every index, span in empty {
+    is_the_traffic(
+      found[index],
+      crossings.filter(seen => span.start <= seen.at <= span.end),
+      corrections.filter(listed => span.start <= listed.crossing.at <= span.end),
+    )
   }
 }
 
@@ -62,30 +85,77 @@ spec fn are_in_one_stretch(at: Moment, other: Moment, empty: [Span]) -> Bool {
 }
 
 // Returns the stretch before each empty time, and then the one after the last.
-pub fn find(crossings: [Crossing], corrections: [Correction], empty: [Span]) -> List<Stretch> {
+pub fn find(crossings: [Crossing], corrections: [Correction], empty: [Span]) -> List<Traffic> {
   proved require in_time_order(crossings) and in_time_order(corrections)
   proved require are_apart_and_in_order(empty)
   claim are_the_stretches(result, crossings, corrections, empty)
 
   List.filled_by(empty.size + 1, index => {
-    own = within(crossings, empty, index)
-    listed = within(corrections, empty, index)
-    Stretch {
-      entries: own.count(seen => seen.direction is :entry),
-      exits: own.count(seen => seen.direction is :exit),
-      corrected: listed.sum(each => each.amount()),
-    }
+    traffic_in(:between(empty.get(index - 1), empty.get(index)), crossings, corrections)
   })
 }
 
-// Returns the items that are in one stretch.
-pub fn within<T: Timed + Equal>(items: [T], empty: [Span], index: Int) -> [T] {
-  proved require in_time_order(items)
+// Returns the traffic in each empty time.
+pub fn traffic_while_empty(
+  crossings: [Crossing],
+  corrections: [Correction],
+  empty: [Span],
+) -> List<Traffic> {
+  proved require in_time_order(crossings) and in_time_order(corrections)
   proved require are_apart_and_in_order(empty)
-  require 0 <= index <= empty.size
-  claim result == items.filter(item => is_within(item.time(), empty, index))
+  claim is_the_traffic_while_empty(result, crossings, corrections, empty)
 
-  first = items.partition_point(item => index > 0 and item.time() <= empty[index - 1].end)
-  end = items.partition_point(item => index == empty.size or item.time() < empty[index].start)
+  empty.map(span => traffic_in(:during(span), crossings, corrections))
+}
+
+// A stretch or an empty time. An empty time includes both of its ends, so a stretch includes
+// neither. The first stretch has no empty time before it, and the last has none after it.
+type LogPart = between(before: Span?, after: Span?) | during(Span)
+
+fn LogPart.starts_after(self, at: Moment) -> Bool {
+  match self {
+    :between(before, _) => before is some(span) and at <= span.end
+    :during(span) => at < span.start
+  }
+}
+
+fn LogPart.ends_before(self, at: Moment) -> Bool {
+  match self {
+    :between(_, after) => after is some(span) and span.start <= at
+    :during(span) => span.end < at
+  }
+}
+
+spec fn LogPart.includes(self, at: Moment) -> Bool {
+  match self {
+    :between(before, after) => not (before is some(earlier) and at <= earlier.end)
+      and not (after is some(later) and later.start <= at)
+    :during(span) => span.start <= at <= span.end
+  }
+}
+
+fn traffic_in(part: LogPart, crossings: [Crossing], corrections: [Correction]) -> Traffic {
+  proved require in_time_order(crossings) and in_time_order(corrections)
+  claim is_the_traffic(
+    result,
+    crossings.filter(seen => part.includes(seen.at)),
+    corrections.filter(listed => part.includes(listed.crossing.at)),
+  )
+
+  own = within(part, crossings)
+  Traffic {
+    entries: own.count(seen => seen.direction is :entry),
+    exits: own.count(seen => seen.direction is :exit),
+    corrected: within(part, corrections).sum(listed => listed.amount()),
+    span: own.first().map(first => Span { start: first.at, end: own[own.size - 1].at }),
+  }
+}
+
+fn within<T: Timed + Equal>(part: LogPart, items: [T]) -> [T] {
+  proved require in_time_order(items)
+  claim result == items.filter(item => part.includes(item.time()))
+
+  first = items.partition_point(item => part.starts_after(item.time()))
+  end = items.partition_point(item => not part.ends_before(item.time()))
   items[first..end]
 }

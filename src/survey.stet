@@ -8,7 +8,7 @@ import ./silences
 import ./spans { Span, are_apart_and_in_order, follow_in_turn }
 import ./still_crowds { StillCrowd }
 import ./stillness { StillFor }
-import ./stretches { Stretch }
+import ./stretches { Traffic }
 
 part proofs/survey
 
@@ -20,7 +20,8 @@ pub data Survey {
   period: Span,
   doorway: Doorway,
   empty: List<Span>,
-  stretches: List<Stretch>,
+  stretches: List<Traffic>,
+  while_empty: List<Traffic>,
   levels: List<Level>,
   corrections: List<Correction>,
   gatherings: List<Gathering>,
@@ -49,6 +50,9 @@ pub fn Survey.of(log: SensorLog, room: Room) -> Survey? {
       )
       and stretches.are_the_stretches(
         survey.stretches, survey.doorway.crossings, survey.corrections, survey.empty,
+      )
+      and stretches.is_the_traffic_while_empty(
+        survey.while_empty, survey.doorway.crossings, survey.corrections, survey.empty,
       )
       and head_count.run_between_crossings(survey.levels, survey.period, survey.doorway.crossings)
   }
@@ -126,7 +130,7 @@ pub fn Survey.of(log: SensorLog, room: Room) -> Survey? {
   // So is each stretch or empty time with 10 or more crossings added or removed.
   claim if result is some(survey) {
     heavy_corrections.are_the_heavy_corrections(
-      survey.heavy_corrections, survey.doorway.crossings, survey.corrections, survey.empty,
+      survey.heavy_corrections, survey.stretches, survey.while_empty,
     )
   }
 
@@ -148,20 +152,22 @@ pub fn Survey.of(log: SensorLog, room: Room) -> Survey? {
   empty = stillness.known_empty(log, door.crossings, room.still_for)
   levels = head_count.levels(period, door.crossings, empty)
   corrections = head_count.corrections(door.crossings, levels)
-  tallies = stretches.find(door.crossings, corrections, empty)
+  between = stretches.find(door.crossings, corrections, empty)
+  while_empty = stretches.traffic_while_empty(door.crossings, corrections, empty)
   found = gatherings.find(levels, room.capacity, room.min_people)
   surveyed = Survey {
     room,
     period,
     doorway: door,
     empty,
-    stretches: tallies,
+    stretches: between,
+    while_empty,
     levels,
     corrections,
     gatherings: found,
     wholes: gatherings.find(levels, room.capacity, min(room.min_people, 2)),
-    still_crowds: still_crowds.find(tallies, empty),
-    heavy_corrections: heavy_corrections.find(door.crossings, corrections, empty),
+    still_crowds: still_crowds.find(between, empty),
+    heavy_corrections: heavy_corrections.find(between, while_empty),
     silences: silences.find(levels),
   }
 
