@@ -104,7 +104,7 @@ fn rebuilt_counts(told: Telling, corrections: [List<Text>]) -> List<Int> {
   var totals: List<Int> = [0], rows_used = 0
   for index, seen in told.sightings {
     var people = 1
-    if corrections.get(rows_used) is some([when, change, reason])
+    if corrections.get(rows_used) is some([when, change, seen_then])
         and when == stamp(seen.at, "%T%.3f") {
       rows_used += 1
       if change == "removed 1 {seen.way.name}" {
@@ -115,7 +115,7 @@ fn rebuilt_counts(told: Telling, corrections: [List<Text>]) -> List<Int> {
         people += added
       }
 
-      expect reason
+      expect seen_then
         == if seen.is_in_empty_room {
           "came while the room was known to be empty"
         } else {
@@ -136,7 +136,7 @@ fn rebuilt_counts(told: Telling, corrections: [List<Text>]) -> List<Int> {
 }
 
 pub data Step { index: Int, start: Moment, end: Moment, people: Int }
-pub data Spell { length: Duration, start: Moment, peak: Int, over: List<Step>, caveat: Text? }
+pub data Spell { length: Duration, start: Moment, peak: Int, over: List<Step>, reason: Text? }
 
 fn spells_in(told: Telling, counts: [Int], capacity: Int, min_people: Int) -> List<Spell> {
   times = [Moment.epoch()] + told.sightings.map(seen => seen.at) + [told.now]
@@ -162,14 +162,14 @@ fn spells_in(told: Telling, counts: [Int], capacity: Int, min_people: Int) -> Li
       length: run[run.size - 1].end - run[0].start,
       peak,
       over: run.filter(step => step.people > capacity),
-      caveat: caveat(run, whole, told, counts),
+      reason: reason(run, whole, told, counts),
     })
   }
 
   spells
 }
 
-fn caveat(run: [Step], whole: [Step], told: Telling, counts: [Int]) -> Text? {
+fn reason(run: [Step], whole: [Step], told: Telling, counts: [Int]) -> Text? {
   first =
     told.empty_after.last_where(index => index < run[0].index) else return "not known empty before"
   end = told.empty_after.first_where(index => index > run[0].index)
@@ -216,7 +216,7 @@ fn Spell.row(self) -> List<Text> {
     )
   }
 
-  if @caveat is some(why) { notes.push("uncertain: {why}") }
+  if @reason is some(why) { notes.push("uncertain: {why}") }
   above = if @over.is_empty() { "-" } else { in_words(@ms_above()) }
   cells: List<Text> = [stamp(@start), in_words(@length.ms()), "{@peak}", above, notes.join("; ")]
   cells.filter(cell => not cell.is_empty())
@@ -227,7 +227,7 @@ fn total_lines(spells: [Spell]) -> List<Text> {
 
   var lines = List<Text>()
   for is_trusted in [true, false] {
-    group = spells.filter(spell => (spell.caveat is none) == is_trusted)
+    group = spells.filter(spell => (spell.reason is none) == is_trusted)
     peak = group.map(spell => spell.peak).max() else continue
     (size, over) =
       (group.size.with_noun("gathering"), group.count(spell => not spell.over.is_empty()))

@@ -1,9 +1,6 @@
-// Groups the head count into gatherings, and says how far each one can be trusted.
-import ./doorway { Doorway }
+// Groups the head count into gatherings.
 import ./head_count { Level }
-import ./heavy_corrections
-import ./spans { Span, are_apart_and_in_order, follow_in_turn }
-import ./stretches { Traffic }
+import ./spans { Span, follow_in_turn }
 
 part proofs/gatherings
 
@@ -82,8 +79,9 @@ pub spec fn are_the_gatherings(
   }
 }
 
-// Whether each gathering's time above capacity is that of the levels that it points to.
-pub spec fn point_to_their_levels(found: [Gathering], levels: [Level], capacity: Int) -> Bool {
+// Whether each gathering's time above capacity is that of the levels that it points to. It doesn't
+// say which levels those are.
+pub spec fn have_the_right_time_above(found: [Gathering], levels: [Level], capacity: Int) -> Bool {
   every gathering in found {
     0 <= gathering.first_level <= gathering.end_level <= levels.size
       and gathering.micros_above
@@ -91,8 +89,9 @@ pub spec fn point_to_their_levels(found: [Gathering], levels: [Level], capacity:
   }
 }
 
-// Whether the levels that the gatherings point to are just the spells, in order.
-pub spec fn point_to_the_spells(found: [Gathering], levels: [Level], fewest: Int) -> Bool {
+// Whether the gatherings point to just the spells, in order, and start and end with them. It says
+// nothing of their other figures.
+pub spec fn have_the_right_bounds(found: [Gathering], levels: [Level], fewest: Int) -> Bool {
   all_are_found = every k, level in levels {
     if level.people >= fewest {
       any gathering in found { gathering.first_level <= k < gathering.end_level }
@@ -110,8 +109,8 @@ pub spec fn point_to_the_spells(found: [Gathering], levels: [Level], fewest: Int
 // A gathering is an unbroken spell with at least `min_people` inside. An overflow always is one.
 pub fn find(levels: [Level], capacity: Int, min_people: Int) -> List<Gathering> {
   claim are_the_gatherings(result, levels, capacity, min_people)
-  claim point_to_their_levels(result, levels, capacity)
-  claim point_to_the_spells(result, levels, min(min_people, capacity + 1))
+  claim have_the_right_time_above(result, levels, capacity)
+  claim have_the_right_bounds(result, levels, min(min_people, capacity + 1))
   claim if follow_in_turn(levels.map(level => level.span)) {
     follow_in_turn(result.map(gathering => gathering.span))
   }
@@ -154,7 +153,7 @@ pub fn find(levels: [Level], capacity: Int, min_people: Int) -> List<Gathering> 
     }
 
     invariant if is_under_way { found[found.size - 1].end_level == index }
-    invariant point_to_the_spells(found, levels[..index], fewest)
+    invariant have_the_right_bounds(found, levels[..index], fewest)
     invariant found.sum(gathering => gathering.micros_above)
       == micros_over(levels[..index], capacity)
 
@@ -191,52 +190,4 @@ pub spec fn Gathering.is_part_of(self, whole: Gathering) -> Bool {
     and @end_level <= whole.end_level
     and whole.span.start <= @span.start
     and @span.end <= whole.span.end
-}
-
-// `wholes` are the gatherings of the same levels, for a minimum that's no larger. Several of them
-// can share a moment, so this goes by levels and not by time.
-pub fn Gathering.whole_among(self, wholes: [Gathering]) -> read Gathering {
-  wholes[wholes.partition_point(whole => whole.end_level <= @first_level)]
-}
-
-// Why a gathering is too uncertain to be used as evidence.
-pub table Caveat   | description: Str {
-  not_empty_before | "not known empty before"
-  not_empty_after  | "not known empty after"
-  long_lull        | "no crossing for over an hour"
-  blocked_doorway  | "doorway blocked"
-  busy_stretch     | "over 500 crossings between empty times"
-  much_corrected   | "10 or more crossings added or removed"
-}
-
-// If the counter loses power, a crowd seems to stay until it's back.
-const longest_likely_lull = 1h
-
-// A blockage this close to a gathering may have hidden its people as they came or left.
-const blockage_reach = 10m
-
-// Missed crossings pile up until the room is next empty, even if they cancel out by then.
-const most_trusted_crossings = 500
-
-// Returns the first reason that applies. `stretch` is the one that the gathering is in.
-pub fn Gathering.caveat(self, empty: [Span], door: Doorway, stretch: Traffic) -> Caveat? {
-  claim if are_apart_and_in_order(empty) {
-    (result is none)
-      == (empty.any(span => span.end <= @span.start)
-        and empty.any(span => @span.end <= span.start)
-        and @longest_lull <= 1h
-        and not door.is_blocked_between(@span.start - 10m, @span.end + 10m)
-        and stretch.entries + stretch.exits <= 500
-        and stretch.corrected < 10)
-  }
-
-  if not (empty.first() is some(first) and first.end <= @span.start) { return :not_empty_before }
-  if not (empty.last() is some(last) and @span.end <= last.start) { return :not_empty_after }
-  if @longest_lull > longest_likely_lull { return :long_lull }
-  if door.is_blocked_between(@span.start - blockage_reach, @span.end + blockage_reach) {
-    return :blocked_doorway
-  }
-
-  if stretch.crossings() > most_trusted_crossings { return :busy_stretch }
-  if heavy_corrections.is_heavy(stretch) { :much_corrected } else { none }
 }

@@ -1,5 +1,3 @@
-import ./sensor_log { Event, SensorLog }
-
 fn minutes(start: Int, end: Int) -> Span {
   Span { start: Moment.from_seconds(start * 60), end: Moment.from_seconds(end * 60) }
 }
@@ -32,44 +30,4 @@ test "a dip between overflows isn't time above capacity" {
 test "an overflow is a gathering even if it's smaller than the minimum" {
   expect find(each_minute([3, 4, 3]), capacity: 3, min_people: 9).map(found => found.span)
     == [minutes(1, 2)]
-}
-
-const quiet = Traffic { entries: 250, exits: 250 }
-
-test "a gathering is trusted only between empty rooms, and without a long lull" {
-  gathering = Gathering { span: minutes(10, 90), peak: 5, longest_lull: 1h }
-  (before, after, door) = (minutes(0, 9), minutes(91, 99), blocked_during([]))
-  expect gathering.caveat([before, after], door, quiet) is none
-  expect gathering.caveat([], door, quiet) == :not_empty_before
-  expect gathering.caveat([after], door, quiet) == :not_empty_before
-  expect gathering.caveat([before], door, quiet) == :not_empty_after
-  expect Gathering { ..gathering, longest_lull: 61m }.caveat([before, after], door, quiet)
-    == :long_lull
-}
-
-fn blocked_during(spans: [Span], stuck_since: Moment? = none) -> Doorway {
-  var log = SensorLog()
-  for span in spans {
-    log.add(Event { at: span.start, signal: :broken(:outer) })
-    log.add(Event { at: span.end, signal: :cleared(:outer) })
-  }
-
-  if stuck_since is some(at) { log.add(Event { at, signal: :broken(:outer) }) }
-  Doorway.of(log)
-}
-
-test "a blockage reaches exactly ten minutes each way, even across an empty room" {
-  gathering = Gathering { span: minutes(30, 40), peak: 5 }
-  empty = [minutes(25, 26), minutes(44, 45)]
-  beyond = each(0us, 1us)
-  earlier = Span { ..minutes(10, 20), end: gathering.span.start - 10m - beyond }
-  later = Span { ..minutes(50, 60), start: gathering.span.end + 10m + beyond }
-  for door in [
-    blocked_during([minutes(0, 1), earlier, minutes(90, 91)]),
-    blocked_during([minutes(0, 1), later, minutes(90, 91)]),
-    blocked_during([minutes(0, 1)], stuck_since: later.start),
-  ] {
-    expect gathering.caveat(empty, door, quiet)
-      == if beyond == 0us { :blocked_doorway } else { none }
-  }
 }

@@ -53,10 +53,12 @@ pub fn beams(
   lines
 }
 
-// Moves the lines to another day of January.
-pub fn on(day: Int, lines: [Line]) -> List<Line> {
-  lines.map(((at, signal)) => (at + 24h * (day - 4), signal))
+pub fn shifted(delay: Duration, lines: [Line]) -> List<Line> {
+  lines.map(((at, signal)) => (at + delay, signal))
 }
+
+// Moves the lines to another day of January.
+pub fn on(day: Int, lines: [Line]) -> List<Line> { shifted(24h * (day - 4), lines) }
 
 // Returns the log's lines in time order. Those that share a time keep their order.
 pub fn written(parts: [List<Line>]) -> List<Text> {
@@ -69,6 +71,16 @@ pub fn log_of(parts: [List<Line>]) -> SensorLog {
   log
 }
 
+pub fn survey_of(
+  capacity: Int,
+  parts: [List<Line>],
+  min_people: Int = 2,
+  still_for: Duration = 20m,
+) -> Survey {
+  Survey.of(log_of(parts), Room { capacity, min_people, still_for })
+    else panic("the log has events")
+}
+
 pub fn report_of(
   capacity: Int,
   parts: [List<Line>],
@@ -76,8 +88,7 @@ pub fn report_of(
   with_overview: Bool = false,
   by_gathering: Bool = false,
 ) -> Text {
-  room = Room { capacity, min_people, still_for: 20m }
-  found = Survey.of(log_of(parts), room) else panic("the log has events")
+  found = survey_of(capacity, parts, min_people)
   report.write(found, Zone.new_utc(), with_overview, by_gathering)
 }
 

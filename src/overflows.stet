@@ -31,7 +31,6 @@ pub spec fn Overflows.are_covered(self) -> Bool {
 }
 
 pub fn Overflows.of(found: Survey, local: Zone) -> Overflows {
-  proved require found.links_its_levels()
   claim result.are_covered()
   claim total_micros(result.trusted) == found.trusted().sum(gathering => gathering.micros_above)
   claim total_micros(result.uncertain) == found.uncertain().sum(gathering => gathering.micros_above)
@@ -47,7 +46,7 @@ pub fn Overflows.of(found: Survey, local: Zone) -> Overflows {
 }
 
 fn during(group: [Gathering], levels: [Level], capacity: Int, clock: WallClock) -> List<Overflow> {
-  proved require gatherings.point_to_their_levels(group, levels, capacity)
+  proved require gatherings.have_the_right_time_above(group, levels, capacity)
   claim total_micros(result) == group.sum(gathering => gathering.micros_above)
   claim are_above(result, capacity) and are_within(result, clock.covered)
 

@@ -8,8 +8,6 @@ import ./week
 pub data Overview { days: List<week.Row>, hours: week.Hours, sizes: RoomSizes }
 
 pub fn Overview.of(found: Survey, local: Zone) -> Overview {
-  proved require found.links_its_levels()
-
   // The weekdays, the hours and today's room each have exactly the summary's time above capacity.
   spec trusted = found.trusted().sum(gathering => gathering.micros_above)
   spec uncertain = found.uncertain().sum(gathering => gathering.micros_above)

@@ -24,7 +24,7 @@ fn Model.of(spells: [Spell], end: Moment, local: Zone) -> Model {
   for spell in spells {
     for step in spell.over {
       for (during, ms) in quarters(step.start, step.end, local) {
-        pieces.push(Piece { during, ms, people: step.people, is_trusted: spell.caveat is none })
+        pieces.push(Piece { during, ms, people: step.people, is_trusted: spell.reason is none })
       }
     }
   }
@@ -32,7 +32,7 @@ fn Model.of(spells: [Spell], end: Moment, local: Zone) -> Model {
   Model {
     covered: quarters(Moment.epoch(), end, local).map(((quarter, _)) => quarter),
     pieces,
-    trusted_peaks: spells.filter(spell => spell.caveat is none).map(spell => spell.peak),
+    trusted_peaks: spells.filter(spell => spell.reason is none).map(spell => spell.peak),
   }
 }
 

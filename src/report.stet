@@ -6,7 +6,7 @@ import ./head_count { Correction }
 import ./overview { Overview }
 import ./placement { Placement }
 import ./room_sizes { RoomSizes }
-import ./spans { Span, follow_in_turn }
+import ./spans { Span }
 import ./survey { Survey }
 import ./week { Hours, Row, Tally }
 
@@ -16,9 +16,6 @@ pub fn write(
   with_overview: Bool = false,
   by_gathering: Bool = false,
 ) -> Text {
-  proved require found.links_its_levels()
-    and follow_in_turn(found.gatherings.map(gathering => gathering.span))
-
   var sections: List<Text> = [summary(found, local)]
   if with_overview {
     tables = Overview.of(found, local)
@@ -180,7 +177,9 @@ fn gatherings_table(found: Survey, local: Zone) -> Text {
   for gathering in found.gatherings {
     var notes = List<Text>()
     if gathering.overflow is some(span) { notes.push("overflow {between(span, local)}") }
-    if found.caveat(gathering) is some(caveat) { notes.push("uncertain: {caveat.description}") }
+    if found.reason_to_distrust(gathering) is some(reason) {
+      notes.push("uncertain: {reason.description}")
+    }
 
     rows.push([
       date_and_time(gathering.span.start, local),

@@ -1,5 +1,5 @@
 // The rules in NOTES.md, tried on whole generated logs.
-import ./log_lines { Line, beams_from, enters, leaves, log_of }
+import ./log_lines { Line, beams_from, enters, leaves, survey_of }
 import ./sensor_log { Event }
 
 table Pace | gap: Duration {
@@ -27,7 +27,7 @@ table Turnback | sequence: Str {
 }
 
 // If there's a turnback, someone makes it before each act.
-fn survey_of(acts: Acts, turnback: Turnback? = none) -> Survey {
+fn survey_after(acts: Acts, turnback: Turnback? = none) -> Survey {
   var now = Moment.epoch()
   var lines: List<Line> = [(now, "motion still")]
   for (pause, act) in acts {
@@ -46,12 +46,11 @@ fn survey_of(acts: Acts, turnback: Turnback? = none) -> Survey {
     }
   }
 
-  Survey.of(log_of([lines]), Room { capacity: 2, min_people: 2, still_for: 20m })
-    else panic("the log has an event")
+  survey_of(2, [lines])
 }
 
 test "turnbacks change no count but their own" (acts: Acts, turnback: Turnback) {
-  (plain, visited) = (survey_of(acts), survey_of(acts, turnback))
+  (plain, visited) = (survey_after(acts), survey_after(acts, turnback))
   expect visited.doorway.turnbacks == acts.size
   expect visited.empty == plain.empty and visited.levels == plain.levels
   expect visited.corrections == plain.corrections and visited.gatherings == plain.gatherings
@@ -59,7 +58,7 @@ test "turnbacks change no count but their own" (acts: Acts, turnback: Turnback) 
 }
 
 test "a reader can rebuild the head count from the crossings and the list" (acts: Acts) {
-  survey = survey_of(acts)
+  survey = survey_after(acts)
   expect survey.corrections.all(listed => listed.people >= 0)
   for level in survey.levels.filter(level => level.span.length() > 0s) {
     now = level.span.start
@@ -83,7 +82,7 @@ test "a missed exit doesn't outlast a long stillness that's repeated just as som
   ]
   two_leave: Acts = [(:short, :leave(:walking)), (:margin, :leave(:slow))]
 
-  survey = survey_of(leaves_unseen + nobody + two_arrive + two_leave + nobody)
+  survey = survey_after(leaves_unseen + nobody + two_arrive + two_leave + nobody)
   expect survey.gatherings.map(gathering => gathering.peak) == [2]
 }
 

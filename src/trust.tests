@@ -1,7 +1,44 @@
 // The six reasons that make a gathering uncertain.
 import ./log_lines {
-  Line, beams, empty_morning_and_evening, enters, findings, leaves, motion, report_of, still,
-  still_until_evening,
+  Line, beams, empty_morning_and_evening, enters, findings, leaves, motion, report_of, shifted,
+  still, still_until_evening, survey_of,
+}
+import ./survey { Reason }
+
+// Returns the reason to distrust the log's one gathering.
+fn reason_in(parts: [List<Line>]) -> Reason? {
+  found = survey_of(12, parts, still_for: 2m)
+  [gathering] = found.gatherings else panic("the log has one gathering")
+  found.reason_to_distrust(gathering)
+}
+
+test "a gathering is trusted only between empty rooms, and without a long lull" {
+  (before, after) = (still("11:00:00", "11:59:00"), still("14:00:00", "15:00:00"))
+  arrive = beams("12:00:00", enters, 250, apart: 1s)  // The last one is in at 12:04:09.
+  hour = arrive + beams("13:04:09", leaves, 250, apart: 1s)
+  longer = arrive + beams("13:05:09", leaves, 250, apart: 1s)
+  expect reason_in([before, hour, after]) is none
+  expect reason_in([hour]) == :not_empty_before
+  expect reason_in([hour, after]) == :not_empty_before
+  expect reason_in([before, hour]) == :not_empty_after
+  expect reason_in([before, longer, after]) == :long_lull
+}
+
+test "a blockage reaches exactly ten minutes each way, even across an empty room" {
+  // The gathering lasts from 12:30 to 12:40.
+  common = beams("12:01:00", "Oo", pace: 1m)
+    + still("12:24:30", "12:26:30")
+    + beams("12:29:50", enters, 2)
+    + beams("12:40:00", leaves, 2)
+    + still("12:43:30", "12:45:30")
+  distant = beams("13:31:00", "Oo", pace: 1m)
+  beyond = each(0us, 1us)
+  earlier = shifted(-beyond, beams("12:20:00", "Oo", pace: 10m))
+  later = shifted(beyond, beams("13:00:00", "Oo", pace: 10m))
+  never_clears = shifted(beyond, beams("12:50:00", "O"))
+  for blocked in [earlier + distant, later + distant, never_clears] {
+    expect reason_in([common, blocked]) == if beyond == 0us { :blocked_doorway } else { none }
+  }
 }
 
 test "a crowd that leaves in one unbroken line is uncertain" {

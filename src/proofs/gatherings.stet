@@ -38,8 +38,8 @@ pub proof fn grouping_keeps_time(
   done: Int,
 ) {
   require fewest <= capacity + 1 and marks.size == levels.size and 0 <= done <= found.size
-  require point_to_the_spells(found, levels, fewest)
-  require point_to_their_levels(found, levels, capacity)
+  require have_the_right_bounds(found, levels, fewest)
+  require have_the_right_time_above(found, levels, capacity)
   require every gathering in found {
     every k in gathering.first_level..gathering.end_level {
       marks[k] == marks[gathering.first_level]

@@ -1,23 +1,10 @@
+// Why `--min-people` can't change the trusted time above capacity: each level is trusted just when
+// the whole that it's in would be, and the wholes are the same for every minimum from 2 up.
 part of survey
-
-// Whether the levels run on without a gap, and are zero whenever the room is known to be empty.
-spec fn Survey.has_sound_levels(self) -> Bool {
-  follow_in_turn(@levels.map(level => level.span))
-    and (every k in 1..@levels.size { @levels[k - 1].span.end == @levels[k].span.start })
-    and every level in @levels {
-      every span in @empty {
-        if level.span.start <= span.end and span.start <= level.span.end { level.people == 0 }
-      }
-    }
-}
-
-spec fn Survey.is_sound(self) -> Bool {
-  @is_consistent() and @has_sound_levels() and @points_to_its_spells()
-}
 
 // A spell with people inside lies to one side of each empty time.
 proof fn spell_is_not_empty(found: Survey, first: Int, last: Int, span: Span) {
-  require found.has_sound_levels() and found.empty.has(span) and span.start <= span.end
+  require found.empty.has(span) and span.start <= span.end
   require 0 <= first <= last < found.levels.size
   require every k in first..=last { found.levels[k].people > 0 }
   claim span.end < found.levels[first].span.start or found.levels[last].span.end < span.start
@@ -27,8 +14,8 @@ proof fn spell_is_not_empty(found: Survey, first: Int, last: Int, span: Span) {
 }
 
 // A gathering is in the same stretch as its whole, so the other four reasons are the same for both.
-proof fn judged_as_its_whole(found: Survey, gathering: Gathering, whole: Gathering) {
-  require found.is_sound() and found.gatherings.has(gathering) and found.wholes.has(whole)
+proof fn has_the_reason_of_its_whole(found: Survey, gathering: Gathering, whole: Gathering) {
+  require found.gatherings.has(gathering) and found.wholes.has(whole)
   require whole.first_level <= gathering.first_level < whole.end_level
   claim gathering.is_part_of(whole)
   claim found.first_reason(gathering, whole) == found.first_reason(whole, whole)
@@ -60,12 +47,10 @@ spec fn Survey.trusted_micros(self) -> Int {
   gatherings.micros_marked(@levels, @trusted_levels(), @room.capacity, @levels.size)
 }
 
-proof fn marked_as_judged(found: Survey, gathering: Gathering, caveat: Caveat?) {
-  require found.is_sound()
-    and found.gatherings.has(gathering)
-    and found.is_the_verdict(caveat, gathering)
+proof fn levels_share_their_gatherings_trust(found: Survey, gathering: Gathering, reason: Reason?) {
+  require found.gatherings.has(gathering) and found.is_the_first_reason(reason, gathering)
   claim every k in gathering.first_level..gathering.end_level {
-    found.trusted_levels().get(k) == (caveat is none)
+    found.trusted_levels().get(k) == (reason is none)
   }
 
   prove every whole in found.wholes {
@@ -73,6 +58,6 @@ proof fn marked_as_judged(found: Survey, gathering: Gathering, caveat: Caveat?) 
       found.first_reason(gathering, whole) == found.first_reason(whole, whole)
     }
   } by {
-    judged_as_its_whole(found, gathering, whole)
+    has_the_reason_of_its_whole(found, gathering, whole)
   }
 }
