@@ -1,6 +1,7 @@
 // Writes a survey up for people to read.
 import unicode
 import zone { Zone }
+import ./columns { Columns }
 import ./gatherings { Gathering }
 import ./head_count { Correction }
 import ./overview { Overview }
@@ -28,14 +29,15 @@ pub fn write(
 
   if by_gathering {
     placed = Placement.of(found.corrections, found.gatherings)
-    sections.push("Gatherings\n{gatherings_with_corrections(found, placed.under, local)}")
+    sections.push("Gatherings\n{gatherings_table(found, placed.under, local)}")
 
     // Every correction has to be listed, even if it happened in no gathering.
     if not placed.outside.is_empty() {
       sections.push("Corrections\n{corrections_table(placed.outside, found.empty, local)}")
     }
   } else {
-    sections.push("Gatherings\n{gatherings_table(found, local)}")
+    nothing_under = List.filled(found.gatherings.size, List<Correction>())
+    sections.push("Gatherings\n{gatherings_table(found, nothing_under, local)}")
     sections.push("Corrections\n{corrections_table(found.corrections, found.empty, local)}")
   }
 
@@ -170,36 +172,18 @@ fn time_above(micros: Int) -> Text {
   if micros == 0 { "-" } else { length(micros * 1us) }
 }
 
-fn gatherings_table(found: Survey, local: Zone) -> Text {
+// `under` has the corrections to show below each gathering's row.
+fn gatherings_table(found: Survey, under: [List<Correction>], local: Zone) -> Text {
   if found.gatherings.is_empty() { return "None.\n" }
 
   var rows: List<List<Text>> = [["Began", "Lasted", "Likely peak", "Above capacity", "Notes"]]
-  for gathering in found.gatherings {
-    var notes = List<Text>()
-    if gathering.overflow is some(span) { notes.push("overflow {between(span, local)}") }
-    if found.reason_to_distrust(gathering) is some(reason) {
-      notes.push("uncertain: {reason.description}")
-    }
+  for gathering in found.gatherings { rows.push(gathering_cells(found, gathering, local)) }
 
-    rows.push([
-      date_and_time(gathering.span.start, local),
-      length(gathering.span.length()),
-      "{gathering.peak}",
-      if gathering.overflow is none { "-" } else { length(gathering.micros_above * 1us) },
-      notes.join("; "),
-    ])
-  }
-
-  unicode.format_table(rows, [:left, :right, :right, :right])
-}
-
-// The table is laid out first, so that the lines under its rows can't widen its columns.
-fn gatherings_with_corrections(found: Survey, under: [List<Correction>], local: Zone) -> Text {
-  laid_out = gatherings_table(found, local)
-  lines = laid_out.lines()
-  var text = "{lines[0]}\n"
-  for place, row in lines[1..] {
-    text.add("{row}\n")
+  columns = Columns.fitting(rows, [:left, :right, :right, :right, :left])
+  var text = ""
+  columns.add_row(edit text, rows[0])
+  for place, row in rows[1..] {
+    columns.add_row(edit text, row)
     for correction in under[place] {
       when = exact_time(correction.crossing.at, local)
       text.add("  {when}  {change(correction)}: {seen_then(correction, found.empty)}\n")
@@ -207,6 +191,24 @@ fn gatherings_with_corrections(found: Survey, under: [List<Correction>], local: 
   }
 
   text
+}
+
+fn gathering_cells(found: Survey, gathering: Gathering, local: Zone) -> List<Text> {
+  var notes = List<Text>()
+  if gathering.overflow is some(span) { notes.push("overflow {between(span, local)}") }
+  if found.reason_to_distrust(gathering) is some(reason) {
+    notes.push("uncertain: {reason.description}")
+  }
+
+  // An overflow can last no time. Its row then says "0s", where `time_above` would give a dash.
+  above = if gathering.overflow is none { "-" } else { length(gathering.micros_above * 1us) }
+  [
+    date_and_time(gathering.span.start, local),
+    length(gathering.span.length()),
+    "{gathering.peak}",
+    above,
+    notes.join("; "),
+  ]
 }
 
 fn corrections_table(corrections: [Correction], empty: [Span], local: Zone) -> Text {
