@@ -1,7 +1,7 @@
 // Writes a log's lines by hand, and gets its report. A time of day is on Monday 2027-01-04, in UTC.
 import time
 import zone { Zone }
-import ./report
+import ./report { Layout }
 import ./sensor_log { SensorLog }
 import ./survey { Room, Survey }
 
@@ -89,7 +89,7 @@ pub fn report_of(
   by_gathering: Bool = false,
 ) -> Text {
   found = survey_of(capacity, parts, min_people)
-  report.write(found, Zone.new_utc(), with_overview, by_gathering)
+  report.write(found, Zone.new_utc(), Layout { with_overview, by_gathering })
 }
 
 // Returns the summary's lines after the period and the capacity.

@@ -3,7 +3,7 @@ import cli
 import io
 import system
 import zone
-import ./report
+import ./report { Layout }
 import ./sensor_log { SensorLog }
 import ./stillness { StillFor }
 import ./survey { People, Room, Survey }
@@ -59,7 +59,8 @@ fn run(options: Options) {
 
   found = Survey.of(read_log(options.log), room)
     else fail Failure { exit_code: bad_log, message: "the log has no events" }
-  text = report.write(found, local, options.overview, options.by_gathering)
+  layout = Layout { with_overview: options.overview, by_gathering: options.by_gathering }
+  text = report.write(found, local, layout)
   io.with_stdout(print => print(text)) catch e {
     fail Failure { exit_code: output_lost, message: "the report is incomplete: {e}" }
   }

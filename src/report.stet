@@ -11,23 +11,22 @@ import ./spans { Span }
 import ./survey { Survey }
 import ./week { Hours, Row, Tally }
 
-pub fn write(
-  found: Survey,
-  local: Zone,
-  with_overview: Bool = false,
-  by_gathering: Bool = false,
-) -> Text {
+pub data Layout {
+  with_overview: Bool,  // Three more tables follow the summary.
+  by_gathering: Bool,   // Each correction goes under the gathering in which it happened.
+}
+
+pub fn write(found: Survey, local: Zone, layout: Layout) -> Text {
   var sections: List<Text> = [summary(found, local)]
-  if with_overview {
+  if layout.with_overview {
     tables = Overview.of(found, local)
     sections.push("Days of the week\n{days_table(tables.days)}")
     sections.push("Worst hours\n{hours_table(tables.hours)}")
-    sections.push(
-      "Room sizes\n{sizes_table(tables.sizes)}{needs(tables.sizes, found.room.capacity)}"
-    )
+    need = needed_size_lines(tables.sizes, found.room.capacity)
+    sections.push("Room sizes\n{sizes_table(tables.sizes)}{need}")
   }
 
-  if by_gathering {
+  if layout.by_gathering {
     placed = Placement.of(found.corrections, found.gatherings)
     sections.push("Gatherings\n{gatherings_table(found, placed.under, local)}")
 
@@ -53,13 +52,14 @@ fn summary(found: Survey, local: Zone) -> Text {
     "From {date_and_time(found.period.start, local)} to {date_and_time(found.period.end, local)}\n"
   text.add("Capacity: {found.room.capacity.with_noun("person", "people")}\n")
   if found.gatherings.is_empty() { text.add("There were no gatherings.\n") }
-  if totals(trusted) is some(figures) {
-    text.add("Above capacity: {overflows(trusted)} of {number(trusted)}, {figures}\n")
+  if total_time_and_peak(trusted) is some(figures) {
+    text.add("Above capacity: {how_many_overflowed(trusted)} ")
+    text.add("of {how_many_gatherings(trusted)}, {figures}\n")
   }
 
-  if totals(uncertain) is some(figures) {
-    text.add("Uncertain, so counted apart: {number(uncertain)}, ")
-    text.add("with {overflows(uncertain)} above capacity, {figures}\n")
+  if total_time_and_peak(uncertain) is some(figures) {
+    text.add("Uncertain, so counted apart: {how_many_gatherings(uncertain)}, ")
+    text.add("with {how_many_overflowed(uncertain)} above capacity, {figures}\n")
   }
 
   for crowd in found.still_crowds {
@@ -79,16 +79,16 @@ fn summary(found: Survey, local: Zone) -> Text {
   text
 }
 
-fn number(group: [Gathering]) -> Text { group.size.with_noun("gathering") }
+fn how_many_gatherings(group: [Gathering]) -> Text { group.size.with_noun("gathering") }
 
-fn overflows(group: [Gathering]) -> Text {
+fn how_many_overflowed(group: [Gathering]) -> Text {
   group.count(gathering => gathering.overflow is not none).with_commas()
 }
 
 // Returns none if there are no gatherings.
-fn totals(group: [Gathering]) -> Text? {
+fn total_time_and_peak(group: [Gathering]) -> Text? {
   peak = try group.map(gathering => gathering.peak).max()
-  above = length(group.sum(gathering => gathering.micros_above) * 1us)
+  above = hours_minutes_seconds(group.sum(gathering => gathering.micros_above) * 1us)
   "for {above} in all. Highest likely peak: {peak}."
 }
 
@@ -149,7 +149,7 @@ fn sizes_table(sizes: RoomSizes) -> Text {
   unicode.format_table(rows, [:left, :right, :right, :right, :right])
 }
 
-fn needs(sizes: RoomSizes, capacity: Int) -> Text {
+fn needed_size_lines(sizes: RoomSizes, capacity: Int) -> Text {
   aim = "For at most one overflow day in twenty"
   var text = ""
   if sizes.needed > capacity { text.add("{aim}, {must_hold(sizes.needed)}.\n") }
@@ -169,7 +169,7 @@ fn likely_peak(tally: Tally) -> Text {
 }
 
 fn time_above(micros: Int) -> Text {
-  if micros == 0 { "-" } else { length(micros * 1us) }
+  if micros == 0 { "-" } else { hours_minutes_seconds(micros * 1us) }
 }
 
 // `under` has the corrections to show below each gathering's row.
@@ -201,10 +201,15 @@ fn gathering_cells(found: Survey, gathering: Gathering, local: Zone) -> List<Tex
   }
 
   // An overflow can last no time. Its row then says "0s", where `time_above` would give a dash.
-  above = if gathering.overflow is none { "-" } else { length(gathering.micros_above * 1us) }
+  above = if gathering.overflow is none {
+    "-"
+  } else {
+    hours_minutes_seconds(gathering.micros_above * 1us)
+  }
+
   [
     date_and_time(gathering.span.start, local),
-    length(gathering.span.length()),
+    hours_minutes_seconds(gathering.span.length()),
     "{gathering.peak}",
     above,
     notes.join("; "),
@@ -233,9 +238,8 @@ fn seen_then(correction: Correction, empty: [Span]) -> Text {
 
 fn change(correction: Correction) -> Text {
   direction = correction.crossing.direction
-  extra = correction.people - 1
-  verb = if extra < 0 { "removed" } else { "added" }
-  "{verb} {extra.abs().with_noun(direction.name, direction.plural)}"
+  verb = if correction.people == 0 { "removed" } else { "added" }
+  "{verb} {correction.amount().with_noun(direction.name, direction.plural)}"
 }
 
 fn sensor_tally(found: Survey, local: Zone) -> Text {
@@ -251,7 +255,8 @@ fn sensor_tally(found: Survey, local: Zone) -> Text {
 
   for blockage in door.blockages {
     began = date_and_time(blockage.start, local)
-    text.add("The doorway was blocked for {length(blockage.length())} from {began}.\n")
+    lasted = hours_minutes_seconds(blockage.length())
+    text.add("The doorway was blocked for {lasted} from {began}.\n")
   }
 
   if door.blocked_since() is some(since) {
@@ -280,7 +285,7 @@ fn between_dates(span: Span, local: Zone) -> Text {
 }
 
 // Rounds down, so that an overflow is never overstated.
-fn length(duration: Duration) -> Text {
+fn hours_minutes_seconds(duration: Duration) -> Text {
   if 0s < duration < 1s { return "under 1s" }
 
   total = duration.seconds()
@@ -292,5 +297,5 @@ fn length(duration: Duration) -> Text {
   if minutes > 0 { "{minutes}m {seconds.zero_pad(2)}s" } else { "{seconds}s" }
 }
 
-expect [0s, 999ms, 59.9s, 1m, 25h + 61s].map(length)
+expect [0s, 999ms, 59.9s, 1m, 25h + 61s].map(hours_minutes_seconds)
   == ["0s", "under 1s", "59s", "1m 00s", "25h 01m 01s"]
