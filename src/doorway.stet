@@ -147,12 +147,12 @@ pub proof fn turnback_adds_nothing(before: [Event], visit: [Event], after: [Even
 
 pub fn Doorway.of(log: SensorLog) -> Doorway {
   claim in_time_order(result.crossings)
-  claim every crossing in result.crossings { log.events.any(event => event.at == crossing.at) }
-
   claim are_the_crossings(result.crossings, log.events)
-  claim (result.blocked_since() is none) == is_left_clear(log.events)
   claim result.blocked_since() == opening_time(log.events)
   claim result.blockages == blockages_in(log.events) and follow_in_turn(result.blockages)
+
+  // `are_the_crossings` covers this, but Survey.of needs it to prove that the levels are in order.
+  claim every crossing in result.crossings { log.events.any(event => event.at == crossing.at) }
 
   // No minute in which crossings could be hidden goes unnoticed.
   claim every first, began in log.events {

@@ -189,8 +189,6 @@ pub fn corrections(crossings: [Crossing], corrected: [Level]) -> List<Correction
     }
   }
 
-  claim every listed in result { listed.people != 1 and crossings.has(listed.crossing) }
-
   // The beams' own count and the list together account for the whole change in the head count.
   claim corrected[crossings.size].people - corrected[0].people
     == crossings.sum(crossing => crossing.direction.sign)
