@@ -1,11 +1,37 @@
 # How Full the Room Was
 
-`roomfull` turns a doorway counter's log into evidence of when a room overflowed, with no cameras
-or names. It reads two light beams as entries, exits and turnbacks, and takes a motion sensor's long
-stillness for an empty room. Where the count doesn't add up between empty moments, it corrects the
-most doubtful crossings, and lists each one.
+`roomfull` gives an airport chaplain evidence that a prayer room is too small, with no cameras or names.
+It reads the log of a doorway counter, which has two light beams across the door and a motion sensor in
+the room. It then reports each time that people gathered, how many there probably were, and for how long
+there were more than the room holds.
+
+Such a counter makes mistakes, so the figures are estimates. The report lists every correction that it
+makes to the count, and sets apart the figures that are too uncertain to use as evidence.
+
+## The log
+
+Each line of the log is an *event*: a time with its offset from UTC, a sensor and a state. The lines
+have to be in time order, and the times need fractions of a second. `#` begins a comment. In this log,
+somebody walks into an empty room:
+
+    2027-01-08T11:00:00.000+01:00 motion still
+    2027-01-08T12:00:00.000+01:00 outer break
+    2027-01-08T12:00:00.200+01:00 inner break
+    2027-01-08T12:00:00.400+01:00 outer clear
+    2027-01-08T12:00:00.600+01:00 inner clear
+    2027-01-08T12:00:02.000+01:00 motion moving
+
+`outer` is the beam nearer the corridor, and `inner` is the other. The two have to be close enough for
+one person to block both at once. `still` marks when motion stopped, and may be repeated to show that it
+goes on.
+
+An event with the same time and state as that sensor's previous one is ignored, so a line that's logged
+twice changes nothing. A beam that repeats its state at a later time shows that a line is missing.
 
 ## Running it
+
+From the top of this project, build the command and run it on the sample log of one Monday, for a room
+that holds 12 people:
 
     stet build -o tmp/roomfull
     TZ=UTC tmp/roomfull --capacity 12 samples/monday.txt
@@ -37,17 +63,147 @@ The beams saw 52 entries, 54 exits and 7 turnbacks.
 The room was known to be empty 6 times.
 ```
 
-| Option | Meaning |
-|-|-|
-| `--capacity N` | How many people the room holds. Required. |
-| `--min-people N` | How many people make a gathering, 2 by default. Raise it if a few lingerers join two prayers into one. |
-| `--still-for TIME` | How long a stillness shows that the room is empty, `20m` by default and at least `1m`. |
-| `--overview` | Also show when the room overflows, and how large it should be. |
-| `--by-gathering` | Show each gathering's corrections under its row. It works with `--overview` too. |
-
 With no file, it reads standard input. Times are shown in the machine's zone, or the one in `TZ`.
-It exits with 1 for a bad log, 2 for a bad option, file or zone, and 3 if it can't write the report.
-A closed pipe, as with `| head`, ends it quietly with 141.
+
+| Option | What it does |
+|-|-|
+| `--capacity N` | It says how many people the room holds, and is required. |
+| `--min-people N` | It says how many people make a gathering, and is 2 by default. Raise it if a few lingerers join two prayers into one. |
+| `--still-for TIME` | It says how long the room has to be still to count as empty. It's `20m` by default, and at least `1m`. |
+| `--overview` | It also shows when the room overflows, and how large it should be. |
+| `--by-gathering` | It shows each gathering's corrections under its row, and works with `--overview` too. |
+
+The command exits with 1 and prints no report if the log has no events, a line that can't be read or a
+time out of order. It exits with 2 for a bad option, file or zone, and with 3 if it can't write the
+report. A closed pipe, as with `| head`, ends it quietly with 141.
+
+## Reading the report
+
+The report is worked out in four steps.
+
+1. **The beams show who came and went.** A *passage* lasts from a beam's first break until both are
+   clear. One that ends on the other side of the door is a *crossing*, which is an entry or an exit. One
+   that ends where it began is a *turnback*, and adds nothing. A passage of a minute or more, or one that
+   never ends, is also a *blockage*, which may have hidden people.
+2. **The motion sensor shows when nobody was there.** A stillness of at least `--still-for`, less 30 s at
+   each end, is a *known empty time*, even if someone was asleep inside. A *stretch* is the time between
+   two neighboring known empty times, or between one and the log's start or end.
+3. **The count is corrected.** The *head count* is the number of people inside. It can't be negative, and
+   it has to be zero in each known empty time, so any crossing then is removed. If a stretch doesn't add
+   up, as few crossings as possible are added or removed, starting with the most doubtful. For example,
+   a *fleeting* crossing takes under 0.2 s, which is too quick for a person.
+4. **The head count is grouped into gatherings.** A *gathering* is an unbroken spell with at least
+   `--min-people` inside, and its *likely peak* is its highest head count. An *overflow* is time with more
+   people than the capacity. It's always part of a gathering, even with fewer than `--min-people`.
+
+The first lines are the *summary*, which totals the gatherings and ends with any warnings. Gatherings
+has a row for each gathering, and Corrections has one for each crossing that wasn't counted as one
+person. Sensors counts the entries, exits, turnbacks and known empty times, and points out missing lines
+and blockages.
+
+## Trusted and uncertain gatherings
+
+A gathering is *uncertain* if one of the six reasons below applies, and its row then notes the first.
+Any other gathering is *trusted*. The summary's `Above capacity` line totals only the trusted ones, and
+the uncertain ones are totaled apart, on a line of their own.
+
+| The note | When it's given | What you can do |
+|-|-|-|
+| `not known empty before` | The log has no known empty time before the gathering. | Use a log that starts earlier, such as the night before. |
+| `not known empty after` | It has none after the gathering. | Run it again once the room has been empty. |
+| `no crossing for over an hour` | The counter may have been off during the gathering. | Check that it had power. |
+| `doorway blocked` | A blockage overlaps the gathering, or is ten minutes or less from its start or end. | Find its time under Sensors. Keep luggage out of the doorway, ask people to leave gaps, and have the beams checked if nothing was there. |
+| `over 500 crossings between empty times` | The beams saw more than 500 crossings in the gathering's stretch, before correction, even if they add up. A busy room may have no trusted gatherings. | If people don't keep still for long, try a shorter `--still-for`, such as `5m`, which finds more empty times. Otherwise count a few prayers by hand. |
+| `10 or more crossings added or removed` | The gathering's stretch has that many. Additions and removals don't cancel, and `added 2 entries` counts as two. | Read that stretch's corrections, and check that the counter had power and a clear view. In a busy room, try a shorter `--still-for`. |
+
+`no crossing for over an hour` and `doorway blocked` are judged by the whole gathering that
+`--min-people 2` would give around this one. So the trusted time above capacity is the same for every
+`--min-people` from 2 up. With `--min-people 1`, they're judged by the gathering itself.
+
+## The summary's warnings
+
+The summary may end with the warnings below. They come in this order, and each kind is in time order
+and in the report's zone. No warning changes a head count, a correction, or a gathering's times or peak,
+and only the six reasons above make a gathering uncertain.
+
+### People who may have kept still
+
+    Counted as empty from Mon 2027-01-04 12:05:30 UTC, but 15 people may have been keeping still.
+
+Before correction, at least five more people came in than left in the stretch before that empty time,
+and at least five more left than came in during the stretch after it. The line gives the smaller
+difference, and takes empty times with no crossing between them as one. The motion sensor still wins, so
+a gathering may be missing from the figures. If there was a prayer then, run it again with a
+`--still-for` that's longer than people kept still, such as `30m`. In a busy room, missed crossings alone
+can cause this line.
+
+### Many corrections
+
+    15 crossings were added or removed between Mon 2027-01-04 12:00:00 UTC and Mon 2027-01-04 12:02:20 UTC, so a gathering may be wrong or missing.
+
+There's a line for each stretch or known empty time with 10 or more added or removed, even if it has no
+gathering. Its times are those of the first and last crossing seen there, corrected or not. Read the
+corrections between them, and count a prayer by hand if the line keeps coming back.
+
+- If they "came while the room was known to be empty", check whether the motion sensor sticks at `still`.
+- If they "looked clean", look for a power cut, or a blockage under Sensors. If people kept still, try a
+  longer `--still-for`.
+
+**Fewer than ten can still pass unnoticed,** and can hide a small gathering or raise a trusted peak.
+
+### No crossing for over a day
+
+    No crossing was seen between Wed 2027-01-06 12:20:20 UTC and Fri 2027-01-08 00:00:00 UTC, so overflows may be missing.
+
+There's a line for each time of over 24 hours between neighboring crossings, or between one and the log's
+start or end, or for such a log with none. A removed crossing counts as seen, and a turnback doesn't.
+
+Unless the room was closed, check the counter's power, its clock and both beams. Many turnbacks under
+Sensors suggest that one beam is dead. The overview still covers those days, which can lower the needed
+size or take it away, so run it again on the part of the log when the counter worked.
+
+**An outage of 24 hours or less can still pass unnoticed.**
+
+## The overview
+
+    TZ=UTC tmp/roomfull --capacity 12 --overview samples/monday.txt
+
+This shows when the room overflows, and how large it should be. It puts three tables after the summary,
+and changes nothing else:
+
+```
+Days of the week
+Day  Overflow days  Likely peak  Above capacity  Uncertain
+Mon         1 of 1           14         21m 44s          -
+
+Worst hours
+Hour       Overflow days  Likely peak  Above capacity  Uncertain
+Mon 19:00         1 of 1           14         11m 12s          -
+Mon 16:00         1 of 1           13         10m 32s          -
+
+Room sizes
+Capacity  Overflow days  Gatherings above  Above capacity  Uncertain
+12               1 of 1                 2         21m 44s          -
+14               0 of 1                 0               -          -
+For at most one overflow day in twenty, the room must hold 14 people.
+```
+
+- `Overflow days` is the dates with trusted time above capacity in that row, out of the dates on which
+  the log covers any part of it. Days and hours go by the clock in the report's zone.
+- `Above capacity` and `Likely peak` are for trusted gatherings, and `Uncertain` is the others' time
+  above capacity.
+- Worst hours shows the ten with the most trusted time, and joins any more as `Others`.
+- Room sizes shows what larger rooms would have done with the same gatherings, up to the highest
+  trusted peak. `Gatherings above` counts the trusted ones whose peak is above that size.
+- The *needed size* is the smallest, from today's capacity up, that overflows on at most one covered day
+  in twenty. So 19 days allow none, and 20 to 39 allow one. The last line gives it if today's room is too
+  small. If counting uncertain gatherings calls for a larger room still, another line gives that size.
+
+It has two limits, besides those under "Limits and accuracy":
+
+- **A day when the counter was off can pass for a day without overflow.** The log is taken to cover all
+  the time from its first line to its last. The summary only warns of over 24 hours without a crossing.
+- **People who stayed away from a full room aren't counted,** so the true need may be larger.
 
 ## Corrections by gathering
 
@@ -79,126 +235,6 @@ both, before rounding. If gatherings share that moment, it goes under the first.
 is left. Look there too when an overflow is questioned: a correction before a gathering, such as a first
 arrival who was removed, can still change its head count.
 
-## The overview
-
-    TZ=UTC tmp/roomfull --capacity 12 --overview samples/monday.txt
-
-This puts three tables after the summary, and changes nothing else:
-
-```
-Days of the week
-Day  Overflow days  Likely peak  Above capacity  Uncertain
-Mon         1 of 1           14         21m 44s          -
-
-Worst hours
-Hour       Overflow days  Likely peak  Above capacity  Uncertain
-Mon 19:00         1 of 1           14         11m 12s          -
-Mon 16:00         1 of 1           13         10m 32s          -
-
-Room sizes
-Capacity  Overflow days  Gatherings above  Above capacity  Uncertain
-12               1 of 1                 2         21m 44s          -
-14               0 of 1                 0               -          -
-For at most one overflow day in twenty, the room must hold 14 people.
-```
-
-- `Overflow days` is the dates with trusted time above capacity in that row, out of the dates on which
-  the log covers any part of it. Days and hours go by the clock in the report's zone.
-- `Above capacity` and `Likely peak` are for trusted gatherings, and `Uncertain` is the others' time
-  above capacity. "The warnings" below says which are which.
-- Worst hours shows the ten with the most trusted time, and joins any more as `Others`.
-- Room sizes shows what larger rooms would have done with the same gatherings, up to the highest
-  trusted peak. `Gatherings above` counts the trusted ones whose peak is above that size.
-- The *needed size* is the smallest, from today's capacity up, that overflows on at most one covered day
-  in twenty. So 19 days allow none, and 20 to 39 allow one. The last line gives it if today's room is too
-  small. If counting uncertain gatherings calls for a larger room still, another line gives that size.
-
-It has two limits, besides those of the head count:
-
-- **A day when the counter was off can pass for a day without overflow.** The log is taken to cover all
-  the time from its first line to its last. The summary only warns of over 24 hours without a crossing.
-- **People who stayed away from a full room aren't counted,** so the true need may be larger.
-
-## The log
-
-Each line is a time with its offset, a sensor and a state, in time order. `#` begins a comment.
-In this one, somebody walks into an empty room:
-
-    2027-01-08T11:00:00.000+01:00 motion still
-    2027-01-08T12:00:00.000+01:00 outer break
-    2027-01-08T12:00:00.200+01:00 inner break
-    2027-01-08T12:00:00.400+01:00 outer clear
-    2027-01-08T12:00:00.600+01:00 inner clear
-    2027-01-08T12:00:02.000+01:00 motion moving
-
-`outer` is the beam nearer the corridor. The two have to be close enough for one person to block
-both at once. `still` marks when motion stopped, and may be repeated to show that it goes on.
-
-An event with the same time and state as that sensor's previous one is ignored, so a line that's logged
-twice changes nothing. A beam that repeats its state at a later time shows that a line is missing.
-
-## The warnings
-
-A *stretch* is the time between two neighboring known empty times, or between one and the log's start
-or end. Its crossings are the entries and exits that the beams saw then, before correction.
-
-A gathering is *uncertain*, and is totaled apart, if one of these six reasons applies. Its row gives
-only the first. Any other gathering is *trusted*.
-
-| The note | When it's given | What you can do |
-|-|-|-|
-| `not known empty before` | The log has no known empty time before the gathering. | Use a log that starts earlier, such as the night before. |
-| `not known empty after` | It has none after the gathering. | Run it again once the room has been empty. |
-| `no crossing for over an hour` | The counter may have been off during the gathering. | Check that it had power. |
-| `doorway blocked` | A blockage overlaps the gathering, or is ten minutes or less from its start or end. A blockage is a minute or more without both beams clear, or a beam that never clears. | Find its time under Sensors. Keep luggage out of the doorway, ask people to leave gaps, and have the beams checked if nothing was there. |
-| `over 500 crossings between empty times` | The gathering's stretch has more than 500 crossings, even if they add up. A busy room may have no trusted gatherings. | If people don't keep still for long, try a shorter `--still-for`, such as `5m`, which finds more empty times. Otherwise count a few prayers by hand. |
-| `10 or more crossings added or removed` | The gathering's stretch has that many. Additions and removals don't cancel, and `added 2 entries` counts as two. | Read that stretch's corrections, and check that the counter had power and a clear view. In a busy room, try a shorter `--still-for`. |
-
-`no crossing for over an hour` and `doorway blocked` are judged by the whole gathering that
-`--min-people 2` would give around this one. So the trusted time above capacity is the same for every
-`--min-people` from 2 up. With `--min-people 1`, they're judged by the gathering itself.
-
-The summary may also end with the warnings below. They come in this order, and each kind is in time
-order and in the report's zone. No warning changes a head count, a correction, or a gathering's times or
-peak, and only the six reasons above make a gathering uncertain.
-
-### People who may have kept still
-
-    Counted as empty from Mon 2027-01-04 12:05:30 UTC, but 15 people may have been keeping still.
-
-At least five more people came in than left in the stretch before that empty time, and at least five
-more left than came in during the stretch after it. The line gives the smaller difference, and takes
-empty times with no crossing between them as one. The motion sensor still wins, so a gathering may be
-missing from the figures. If there was a prayer then, run it again with a `--still-for` that's longer
-than people kept still, such as `30m`. In a busy room, missed crossings alone can cause this line.
-
-### Many corrections
-
-    15 crossings were added or removed between Mon 2027-01-04 12:00:00 UTC and Mon 2027-01-04 12:02:20 UTC, so a gathering may be wrong or missing.
-
-There's a line for each stretch or known empty time with 10 or more added or removed, even if it has no
-gathering. Its times are those of the first and last crossing seen there, corrected or not. Read the
-corrections between them, and count a prayer by hand if the line keeps coming back.
-
-- If they "came while the room was known to be empty", check whether the motion sensor sticks at `still`.
-- If they "looked clean", look for a power cut, or a blockage under Sensors. If people kept still, try a
-  longer `--still-for`.
-
-**Fewer than ten can still pass unnoticed,** and can hide a small gathering or raise a trusted peak.
-
-### No crossing for over a day
-
-    No crossing was seen between Wed 2027-01-06 12:20:20 UTC and Fri 2027-01-08 00:00:00 UTC, so overflows may be missing.
-
-There's a line for each time of over 24 hours between neighboring crossings, or between one and the log's
-start or end, or for such a log with none. A removed crossing counts as seen, and a turnback doesn't.
-
-Unless the room was closed, check the counter's power, its clock and both beams. Many turnbacks under
-Sensors suggest that one beam is dead. The overview still covers those days, which can lower the needed
-size or take it away, so run it again on the part of the log when the counter worked.
-
-**An outage of 24 hours or less can still pass unnoticed.**
-
 ## Limits and accuracy
 
 The figures are estimates, and **can be too low or too high**, even when they're trusted.
@@ -218,6 +254,11 @@ The figures are estimates, and **can be too low or too high**, even when they're
 - People who walk so close together that the beams never clear between them are seen as one. If they
   come and go that way, there's nothing to correct, and no warning.
 - An overflow by one person may be no more than a swinging bag or a lost line of the log.
+- **Two flickers of the beams can make a trusted overflow.** A fleeting entry and a later fleeting exit
+  add up, so nothing is corrected, and a full room shows a trusted overflow between them.
+- **Times need fractions of a second.** Whole seconds are accepted, but they make every crossing look
+  doubtful, so the wrong ones may be corrected. With its fractions cut off, the sample Monday gives
+  11m 12s above capacity, and not 21m 44s.
 
 These are the results of simulations with five prayers a day. It hasn't been tried at a real door.
 
@@ -246,12 +287,12 @@ figures before they're rounded and printed. They don't say that the head count i
 they take the log as it's written. So a turnback can still change the count if one of its lines is
 lost, or two are logged in the wrong order.
 
-Proved of the log (`SensorLog.add` in src/sensor_log.stet):
+This is proved of the log (see `SensorLog.add` in src/sensor_log.stet):
 
 - An event is ignored just when it has the same time and state as that sensor's previous one. So adding
   any event twice in a row gives the same events as adding it once.
 
-Proved of the head count and the warnings (start at `Survey.of` in src/survey.stet):
+This is proved of the head count and the gatherings (start at `Survey` in src/survey.stet):
 
 - Nothing is counted until both beams are clear. A passage through the beams that ends on the other side
   is exactly one crossing. One that ends where it began adds no crossing, and changes no other's time or
@@ -270,24 +311,30 @@ Proved of the head count and the warnings (start at `Survey.of` in src/survey.st
   Its peak and its time above capacity are those of the head count during that spell. Together, the
   gatherings have exactly the time that the head count was above capacity.
 - The blockages are just the passages of a minute or more, and any that never ends.
+
+This is proved of which gatherings are trusted (see src/trust.stet):
+
 - A gathering is trusted exactly when none of the six reasons above applies, and otherwise has the
   first that does. None is trusted if it overlaps a minute in which the beams were never both clear.
   Sorting the gatherings into the trusted and uncertain totals, here and in the overview, is only tested.
 - The trusted gatherings have the same time above capacity for every `--min-people` from 2 up.
-- The warning that people may have been keeping still is given just when "The warnings" says, once
+
+This is proved of the summary's warnings (start at `Survey.of` in src/survey.stet):
+
+- The warning that people may have been keeping still is given just when its section above says, once
   each and in time order, with the right time and number. That number is never more than the beams saw
   enter before and leave after.
 - The warning about many corrections is given for just the stretches and known empty times with 10 or
   more, once each and in time order, with the right number and times.
-- The warning that no crossing was seen is given just when "The warnings" says, once each and in time
+- The warning that no crossing was seen is given just when its section says, once each and in time
   order. Any part of the log that lasts over 24 hours without a crossing is within one.
 
-Proved of `--by-gathering` (start at `Placement.of` in src/placement.stet):
+This is proved of `--by-gathering` (start at `Placement.of` in src/placement.stet):
 
 - Each correction is placed exactly once: under the first gathering in which it happened, or in the
   Corrections section if it happened in none. In each place, the corrections keep their order.
 
-Proved of the overview (start at `Overview.of` in src/overview.stet):
+This is proved of the overview (start at `Overview.of` in src/overview.stet):
 
 - The weekdays, the hours with `Others`, and the row for today's capacity each add up to exactly the
   summary's time above capacity, trusted and uncertain apart.
@@ -301,18 +348,21 @@ It isn't proved that the command always finishes without a crash. Some things ar
 and would stop it: a position outside a list, a number that's too large, or a time in the overview that
 runs backward or lies outside the log.
 
-Only tested:
+These jobs are only tested:
 
-- Reading the log and the options, judging each crossing's doubt, and the tallies under Sensors.
-- That the corrections fall on the most doubtful crossings, by comparison with a slow search.
-- Printing the report, and working out its two totals. A test runs the command on generated stories,
+- Tests check how the log and the options are read, how doubtful each crossing is taken to be, and the
+  tallies under Sensors.
+- A slow search checks that the corrections fall on the most doubtful crossings.
+- An audit checks the printed report and its two totals. It runs the command on generated stories,
   rebuilds the head count from the printed corrections, and checks each row and both totals against it.
   It works out every warning from the story too.
-- Printing each correction in its place with `--by-gathering`, and that the option changes no figure or
-  warning. The same test compares the reports with and without it.
-- The rest of the overview: which day and hour each moment falls in, the counts of days, the peaks, the
-  ranking of hours, which sizes get a row, `Gatherings above`, the larger rooms' times, and that the rest
-  of the report is unchanged. A slow model works out all three tables for generated stories, in UTC and
-  four zones whose clocks change.
-- Accuracy, as in the table above. With a perfect counter, the busy room's time above capacity and
-  highest peak are exact.
+- The same audit compares the reports with and without `--by-gathering`. It checks that each correction
+  is printed in its place, and that the option changes no figure or warning.
+- A slow model checks the rest of the overview, for generated stories in UTC and four zones whose clocks
+  change. That covers which day and hour each moment falls in, the counts of days, the peaks, the ranking
+  of hours, which sizes get a row, `Gatherings above` and the larger rooms' times. The same test checks
+  that the rest of the report is unchanged.
+- Simulations measure the accuracy, as in the table above. With a perfect counter, the busy room's time
+  above capacity and highest peak are exact.
+
+To check all of this, run `stet prove --thorough`, and then `stet test --thorough --scripts`.
