@@ -18,18 +18,18 @@ pub fn Traffic.surplus(self) -> Int { @entries - @exits }
 
 // Whether a moment is after `empty[index - 1]` and before `empty[index]`. The first stretch begins
 // with the log, and the last one ends with it.
-spec fn is_within(at: Moment, empty: [Span], index: Int) -> Bool {
+pub spec fn is_within(at: Moment, empty: [Span], index: Int) -> Bool {
   0 <= index <= empty.size
     and (index == 0 or empty[index - 1].end < at)
     and (index == empty.size or at < empty[index].start)
 }
 
 // Additions and removals don't cancel, and each person who is added counts.
-spec fn amount_of(corrections: [Correction]) -> Int {
+pub spec fn amount_of(corrections: [Correction]) -> Int {
   corrections.sum(listed => (listed.people - 1).abs())
 }
 
-spec fn is_the_traffic(traffic: Traffic, own: [Crossing], listed: [Correction]) -> Bool {
+pub spec fn is_the_traffic(traffic: Traffic, own: [Crossing], listed: [Correction]) -> Bool {
   opaque
   traffic.entries == own.count(seen => seen.direction is :entry)
     and traffic.exits == own.count(seen => seen.direction is :exit)
@@ -49,21 +49,6 @@ pub spec fn are_the_stretches(
       stretch,
       crossings.filter(seen => is_within(seen.at, empty, index)),
       corrections.filter(listed => is_within(listed.crossing.at, empty, index)),
-    )
-  }
-}
-
-pub spec fn is_the_traffic_while_empty(
-  found: [Traffic],
-  crossings: [Crossing],
-  corrections: [Correction],
-  empty: [Span],
-) -> Bool {
-  found.size == empty.size and every index, span in empty {
-    is_the_traffic(
-      found[index],
-      crossings.filter(seen => span.start <= seen.at <= span.end),
-      corrections.filter(listed => span.start <= listed.crossing.at <= span.end),
     )
   }
 }
@@ -95,17 +80,19 @@ pub fn find(crossings: [Crossing], corrections: [Correction], empty: [Span]) -> 
   })
 }
 
-// Returns the traffic in each empty time.
 pub fn traffic_while_empty(
+  span: Span,
   crossings: [Crossing],
   corrections: [Correction],
-  empty: [Span],
-) -> List<Traffic> {
+) -> Traffic {
   proved require in_time_order(crossings) and in_time_order(corrections)
-  proved require are_apart_and_in_order(empty)
-  claim is_the_traffic_while_empty(result, crossings, corrections, empty)
+  claim is_the_traffic(
+    result,
+    crossings.filter(seen => span.start <= seen.at <= span.end),
+    corrections.filter(listed => span.start <= listed.crossing.at <= span.end),
+  )
 
-  empty.map(span => traffic_in(:during(span), crossings, corrections))
+  traffic_in(:during(span), crossings, corrections)
 }
 
 // A stretch or an empty time. An empty time includes both of its ends, so a stretch includes

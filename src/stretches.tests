@@ -14,7 +14,7 @@ test "a crossing in an empty room is in no stretch, even at its very ends" {
     Traffic { entries: 1, exits: 1, span: span(21, 29) },
     Traffic { entries: 0, exits: 2, span: span(31, 32) },
   ]
-  expect traffic_while_empty(crossings, [], empty) == [
+  expect empty.map(each => traffic_while_empty(each, crossings, [])) == [
     Traffic { entries: 3, exits: 0, span: span(10, 20) },
     Traffic { entries: 0, exits: 1, span: span(30, 30) },
   ]

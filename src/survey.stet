@@ -27,7 +27,6 @@ pub type Survey {
   pub readonly heavy_corrections: List<HeavyCorrection>,
   pub readonly silences: List<Span>,
   stretches: List<Traffic>,
-  while_empty: List<Traffic>,
   wholes: List<Gathering>,  // The gatherings for a minimum of at most two. trust.stet says why.
 }
   // The empty times and the blockages are in order, so they can be searched.
@@ -75,9 +74,6 @@ pub fn Survey.of(log: SensorLog, room: Room) -> Survey? {
       and stillness.are_the_empty_times(
         survey.empty, log.events, survey.doorway.crossings, room.still_for,
       )
-      and stretches.is_the_traffic_while_empty(
-        survey.while_empty, survey.doorway.crossings, survey.corrections, survey.empty,
-      )
       and head_count.run_between_crossings(survey.levels, survey.period, survey.doorway.crossings)
   }
 
@@ -121,7 +117,7 @@ pub fn Survey.of(log: SensorLog, room: Room) -> Survey? {
   // So is each stretch or empty time with 10 or more crossings added or removed.
   claim if result is some(survey) {
     heavy_corrections.are_the_heavy_corrections(
-      survey.heavy_corrections, survey.stretches, survey.while_empty,
+      survey.heavy_corrections, survey.doorway.crossings, survey.corrections, survey.empty,
     )
   }
 
@@ -143,7 +139,6 @@ pub fn Survey.of(log: SensorLog, room: Room) -> Survey? {
   levels = head_count.levels(period, door.crossings, empty)
   corrections = head_count.corrections(door.crossings, levels)
   between = stretches.find(door.crossings, corrections, empty)
-  while_empty = stretches.traffic_while_empty(door.crossings, corrections, empty)
   Survey {
     room,
     period,
@@ -153,10 +148,9 @@ pub fn Survey.of(log: SensorLog, room: Room) -> Survey? {
     corrections,
     gatherings: gatherings.find(levels, room.capacity, room.min_people),
     still_crowds: still_crowds.find(between, empty),
-    heavy_corrections: heavy_corrections.find(between, while_empty),
+    heavy_corrections: heavy_corrections.find(between, door.crossings, corrections, empty),
     silences: silences.find(levels),
     stretches: between,
-    while_empty,
     wholes: gatherings.find(levels, room.capacity, min(room.min_people, 2)),
   }
 }
