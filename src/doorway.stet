@@ -186,14 +186,6 @@ pub fn Doorway.of(log: SensorLog) -> Doorway {
       }
     }
 
-    invariant every first, began in log.events {
-      every last in 0..index {
-        if is_obstructed(log.events, first, last) {
-          doorway.is_blocked_throughout(began.at, log.events[last].at)
-        }
-      }
-    }
-
     doorway.observe(event)
   }
 

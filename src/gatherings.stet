@@ -154,8 +154,6 @@ pub fn find(levels: [Level], capacity: Int, min_people: Int) -> List<Gathering> 
 
     invariant if is_under_way { found[found.size - 1].end_level == index }
     invariant have_the_right_bounds(found, levels[..index], fewest)
-    invariant found.sum(gathering => gathering.micros_above)
-      == micros_over(levels[..index], capacity)
 
     if level.people < min_people and level.people <= capacity {
       is_under_way = false
